@@ -1,0 +1,66 @@
+// A personality is a list of rules, which choose a move from what a goblin remembers.
+import ./candy { Move, Swap }
+
+// A goblin remembers the moves that were actually made in the last two rounds of this match.
+pub data Memory { last: Swap? = none, before_last: Swap? = none }
+
+pub fn Memory.after(self, swap: Swap) -> Memory { Memory { last: swap, before_last: @last } }
+
+// Returns the 21 memories that a goblin can have: 1 in the first round, 4 in the second, and 16
+// from then on.
+pub fn possible_memories() -> List<Memory> {
+  swaps = Move.all.flat_map(mine => Move.all.map(theirs => Swap { mine, theirs }))
+  first: List<Memory> = [Memory {}]
+  second = swaps.map(swap => Memory {}.after(swap))
+  first + second + second.flat_map(memory => swaps.map(swap => memory.after(swap)))
+}
+
+pub type Who = me | them
+pub type When = last_round | two_rounds_ago | twice
+
+// Something that a rule asks about, such as "they cheated twice".
+pub data Clue { who: Who, move: Move, when: When }
+
+// A clue about a round that hasn't been played is false.
+fn Clue.fits(self, memory: Memory) -> Bool {
+  match @when {
+    :last_round => @fits_round(memory.last)
+    :two_rounds_ago => @fits_round(memory.before_last)
+    :twice => @fits_round(memory.last) and @fits_round(memory.before_last)
+  }
+}
+
+fn Clue.fits_round(self, round: Swap?) -> Bool {
+  swap = round else return false
+  @move == if @who == :me { swap.mine } else { swap.theirs }
+}
+
+pub type Condition = at_first | all_of(List<Clue>)
+
+pub fn Condition.fits(self, memory: Memory) -> Bool {
+  match self {
+    :at_first => memory.last is none
+    :all_of(clues) => clues.all(clue => clue.fits(memory))
+  }
+}
+
+pub data Rule { condition: Condition, move: Move }
+
+pub data Personality { name: Text, rules: List<Rule>, otherwise: Move }
+
+// Returns the first rule that fits, or none if it's left to `otherwise`.
+pub fn Personality.rule_for(self, memory: Memory) -> read Rule? {
+  @rules.first_where(rule => rule.condition.fits(memory))
+}
+
+// Returns the move that the goblin means to make.
+pub fn Personality.choose(self, memory: Memory) -> Move {
+  claim if not @rules.any(rule => rule.condition.fits(memory)) { result == @otherwise }
+  claim every at, rule in @rules {
+    if rule.condition.fits(memory) and not @rules[..at].any(above => above.condition.fits(memory)) {
+      result == rule.move
+    }
+  }
+
+  @rule_for(memory)?.move else @otherwise
+}
