@@ -1,0 +1,146 @@
+// Reads the personalities that a class has written. starters.txt explains the format.
+must only panic explicitly
+
+import unicode
+import ./candy { Move }
+import ./personality { Clue, Condition, Personality, Rule, When, Who, possible_memories }
+
+pub const starters: [u8] = embed "starters.txt"
+
+pub table Problem | advice: Str {
+  no_goblin       | "begin with a line like \"goblin Snik\""
+  bad_name        | "a goblin's name is one word, as in \"goblin Snik\""
+  name_taken      | "another goblin already has this name"
+  bad_rule        | "a rule looks like \"at first: share\", \"if they cheated: cheat\" or \"otherwise: share\""
+  bad_move        | "the move after the colon has to be \"share\" or \"cheat\""
+  bad_clue        | "a clue is \"I\" or \"they\", then \"shared\" or \"cheated\", then maybe \"twice\" or \"two rounds ago\""
+  impossible_rule | "these clues can't all be true at once"
+  hidden_rule     | "this rule would never be used, because a rule above it always fits first"
+  after_otherwise | "nothing can follow \"otherwise\", so move this rule up or begin a new goblin"
+  no_otherwise    | "this goblin has to end with \"otherwise: share\" or \"otherwise: cheat\""
+}
+
+pub data Mistake { line: Int, problem: Problem }
+
+// A goblin whose `otherwise` hasn't been read yet.
+type Draft { line: Int, name: Text, rules: List<Rule> = [] }
+
+// Returns the personalities in `text`. None may share a name with one in `earlier`.
+pub fn parse(text: Str, earlier: [Personality] = []) -> List<Personality> {
+  var names = Set.of(earlier.map(goblin => unicode.name_key(goblin.name)))
+  var goblins = List<Personality>(), draft: Draft? = none
+  for index, whole_line in text.trim_prefix("\u{feff}").lines() {
+    line = index + 1
+    code = whole_line.cut('#').0
+    words = unicode.words(code)
+    [first_word, ..] = words else continue
+
+    if first_word.equals_no_case_ascii("goblin") {
+      require_finished(draft)
+      name = parse_name(words[1..]) else fail Mistake { line, problem: :bad_name }
+      if not names.add(unicode.name_key(name)) { fail Mistake { line, problem: :name_taken } }
+      draft = Draft { line, name }
+      continue
+    }
+
+    var goblin = draft.take() else fail Mistake {
+      line,
+      problem: if goblins.is_empty() { :no_goblin } else { :after_otherwise },
+    }
+
+    (condition, move) = parse_rule(code, goblin.rules) catch problem {
+      fail Mistake { line, problem }
+    }
+
+    if condition is some(asked) {
+      goblin.rules.push(Rule { condition: asked, move })
+      draft = goblin
+    } else {
+      goblins.push(Personality { name: goblin.name, rules: goblin.rules, otherwise: move })
+    }
+  }
+
+  require_finished(draft)
+  goblins
+}
+
+fn require_finished(draft: Draft?) {
+  if draft is some(goblin) { fail Mistake { line: goblin.line, problem: :no_otherwise } }
+}
+
+// Names are printed as they are, so they can't hold anything that a terminal would act on.
+fn parse_name(words: [Str]) -> Text? {
+  [word] = words else return none
+  name = word.trim_suffix(":")
+  if name.is_empty() or name.chars.any(c => c.is_unsafe_to_print()) { return none }
+  name
+}
+
+// The condition is none for `otherwise`.
+fn parse_rule(code: Str, above: [Rule]) -> (Condition?, Move) {
+  lower = code.lower_ascii()
+  (question, some(answer)) = lower.cut(':') else fail Problem.bad_rule
+  words = unicode.words(question)
+  condition: Condition? = match words {
+    ["otherwise"] => none
+    ["at", "first"] => :at_first
+    ["if", ..] => :all_of(parse_clues(words[1..]))
+    else => fail Problem.bad_rule
+  }
+
+  move = Move.from_name(unicode.trim(answer)) else fail Problem.bad_move
+  if condition is some(asked) { require_useful(asked, above) }
+  (condition, move)
+}
+
+fn parse_clues(words: [Str]) -> List<Clue> {
+  words.join(" ").split_text(" and ").map(clue => parse_clue(clue) else fail Problem.bad_clue)
+}
+
+fn parse_clue(text: Str) -> Clue? {
+  (subject, rest) = text.cut(' ')
+  (verb, ending) = (try rest).cut(' ')
+  who: Who = match subject {
+    "i" => :me
+    "they" => :them
+    else => return none
+  }
+
+  move = try Move.all.first_where(move => move.past_tense == verb)
+  when: When = match ending {
+    none => :last_round
+    some("twice") => :twice
+    some("two rounds ago") => :two_rounds_ago
+    else => return none
+  }
+
+  Clue { who, move, when }
+}
+
+// A rule that can never decide a move isn't what its writer meant, so it counts as a mistake.
+fn require_useful(condition: Condition, above: [Rule]) {
+  fitting = possible_memories().filter(memory => condition.fits(memory))
+  if fitting.is_empty() { fail Problem.impossible_rule }
+  if fitting.all(memory => above.any(rule => rule.condition.fits(memory))) {
+    fail Problem.hidden_rule
+  }
+}
+
+fn clue_text(clue: Clue) -> Text {
+  subject = if clue.who == :me { "I" } else { "they" }
+  ending = match clue.when {
+    :last_round => ""
+    :twice => " twice"
+    :two_rounds_ago => " two rounds ago"
+  }
+
+  "{subject} {clue.move.past_tense}{ending}"
+}
+
+// Returns the condition as a student would write it.
+pub fn condition_text(condition: Condition) -> Text {
+  match condition {
+    :at_first => "at first"
+    :all_of(clues) => "if {clues.map(clue => clue_text(clue)).join(" and ")}"
+  }
+}
