@@ -5,7 +5,13 @@ import unicode
 import ./candy { Move }
 import ./personality { Clue, Condition, Personality, Rule, When, Who, possible_memories }
 
-pub const starters: [u8] = embed "starters.txt"
+const starter_bytes: [u8] = embed "starters.txt"
+
+pub fn starter_text() -> Str { starter_bytes.utf8() else panic("the starters are text") }
+
+pub fn starters() -> List<Personality> {
+  parse(starter_text()) catch _ { panic("the starters have no mistakes") }
+}
 
 pub table Problem | advice: Str {
   no_goblin       | "begin with a line like \"goblin Snik\""

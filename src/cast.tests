@@ -1,7 +1,5 @@
-fn starter_text() -> Str { starters.utf8() else panic("the starters are text") }
-
 test "the starters can be read" {
-  expect parse(starter_text()).map(goblin => goblin.name).join(" ")
+  expect starters().map(goblin => goblin.name).join(" ")
     == "Sunny Grabber Copycat Patience Grudge Switcher Sneak Wary"
 }
 
@@ -47,7 +45,7 @@ test "each mistake names its line" {
 }
 
 test "a name can't be taken from an earlier file" {
-  expect parse("goblin sunny\notherwise: share", parse(starter_text())) fails Mistake {
+  expect parse("goblin sunny\notherwise: share", starters()) fails Mistake {
     line: 1,
     problem: :name_taken,
   }
@@ -66,7 +64,7 @@ test "a rule that's written out reads back the same" (first: Clue, second: Clue?
 }
 
 test "a damaged file is read or refused at one of its lines" (position: u16, byte: u8?) {
-  var bytes = copy starters
+  var bytes = copy starter_bytes
   at = Int(position) % bytes.size
   if byte is some(new) { bytes[at] = new } else { bytes.truncate(at) }
   text = bytes.utf8_lossy()

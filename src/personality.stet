@@ -6,6 +6,14 @@ pub data Memory { last: Swap? = none, before_last: Swap? = none }
 
 pub fn Memory.after(self, swap: Swap) -> Memory { Memory { last: swap, before_last: @last } }
 
+// Returns what the other goblin remembers.
+pub fn Memory.mirrored(self) -> Memory {
+  Memory {
+    last: @last.map(swap => swap.mirrored()),
+    before_last: @before_last.map(swap => swap.mirrored()),
+  }
+}
+
 // Returns the 21 memories that a goblin can have: 1 in the first round, 4 in the second, and 16
 // from then on.
 pub fn possible_memories() -> List<Memory> {
