@@ -41,15 +41,14 @@ pub inline fn Luck.strip_key(self, host: Size, strip: Size) -> u64 {
   split_mix(split_mix(generation_key, u64(host)), u64(strip))
 }
 
-// Tells one digit of one move's roll from all the others in a match.
-pub inline fn salt(round: Size, side: Side, digit: Size) -> u64 {
-  split_mix(0, u64((round * 2 + Int(side)) * roll_digits + digit))
-}
+// These two are mixed into a strip's key, to tell its moves apart, and then a move's digits.
+pub inline fn move_salt(round: Size, side: Side) -> u64 { split_mix(0, u64(round * 2 + Int(side))) }
+pub inline fn digit_salt(digit: Size) -> u64 { split_mix(1, u64(digit)) }
 
 pub inline fn low_half(n: u64) -> u32 { u32.wrap(n) }
 pub inline fn high_half(n: u64) -> u32 { u32(n >> 32) }
 
-// Returns a digit for each match of a strip, from the halves of `key ^ salt`. It sticks to 32-bit
+// Returns a digit for each match of a strip, from the halves of its salted key. It sticks to 32-bit
 // arithmetic, because AVX2 can't multiply wider numbers.
 pub inline fn digit_word(low: u32, high: u32) -> u32 {
   var x = low *% 0x7feb_352d
@@ -66,9 +65,9 @@ pub fn Luck.has_accident(self, pair: Pair, round: Size, side: Side) -> Bool {
   if @chance == 1 << roll_digits { return true }
 
   distance = pair.guest - pair.host - 1
-  key = @strip_key(pair.host, distance / strip_size)
+  key = @strip_key(pair.host, distance / strip_size) ^ move_salt(round, side)
   for digit in reverse 0..roll_digits {
-    salted = key ^ salt(round, side, digit)
+    salted = key ^ digit_salt(digit)
     rolled = (digit_word(low_half(salted), high_half(salted)) >> (distance % strip_size)) & 1
     wanted = (@chance >> digit) & 1
     if Int(rolled) != wanted { return Int(rolled) < wanted }

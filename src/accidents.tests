@@ -3,7 +3,7 @@ fn whole_roll(luck: Luck, pair: Pair, round: Size, side: Side) -> Int {
   distance = pair.guest - pair.host - 1
   var roll = 0
   for digit in 0..32 {
-    salted = luck.strip_key(pair.host, distance / 32) ^ salt(round, side, digit)
+    salted = luck.strip_key(pair.host, distance / 32) ^ move_salt(round, side) ^ digit_salt(digit)
     word = digit_word(low_half(salted), high_half(salted))
     roll += Int((word >> (distance % 32)) & 1) << digit
   }

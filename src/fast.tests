@@ -1,0 +1,77 @@
+import random
+import ./accidents { Luck, chance_of }
+import ./candy { Move }
+import ./cast
+import ./personality { Clue, Memory, Personality, Rule }
+
+// The clues that describe all that a goblin remembers.
+fn clues_of(memory: Memory) -> List<Clue> {
+  var clues = List<Clue>()
+  if memory.last is some(swap) {
+    clues.push(Clue { who: :me, move: swap.mine, when: :last_round })
+    clues.push(Clue { who: :them, move: swap.theirs, when: :last_round })
+  }
+
+  if memory.before_last is some(swap) {
+    clues.push(Clue { who: :me, move: swap.mine, when: :two_rounds_ago })
+    clues.push(Clue { who: :them, move: swap.theirs, when: :two_rounds_ago })
+  }
+
+  clues
+}
+
+// Returns a personality that has a random move for each memory, so that no two masks can be mixed
+// up unnoticed.
+fn random_personality(edit rng: random.Rng) -> Personality {
+  var rules = List<Rule>()
+  for memory in reverse possible_memories() {
+    rules.push(Rule { condition: :all_of(clues_of(memory)), move: Move.all[rng.below(2)] })
+  }
+
+  Personality { name: "Random", rules, otherwise: :share }
+}
+
+fn expect_agreement(size: Size, rounds: Size, luck: Luck) {
+  var rng = random.new(luck.seed), personalities = cast.starters()
+  for _ in 0..8 { personalities.push(random_personality(edit rng)) }
+  goblins: List<Size> = List.filled_by(size, _ => rng.below(personalities.size))
+  tournament = Tournament { cast: personalities, goblins, rounds, luck }
+  expect play(tournament) == plain.play(tournament)
+}
+
+type Few = Int where 0 <= it <= 20
+
+test "generated villages earn what they do in the plain version" (
+  size: Few,
+  rounds: Few,
+  luck: Luck,
+) {
+  expect_agreement(size, rounds, luck)
+}
+
+test "villages that end at each edge of a tile" {
+  size = each(1, 2, 15, 16, 17, 18, 32, 33, 34, 47, 48, 49, 50, 65, 66)
+  expect_agreement(size, 4, Luck { seed: u64(size), generation: 2, chance: chance_of(10.0) })
+}
+
+test "a village with more bands than there are parts" {
+  expect_agreement(parts * tile_hosts + 20, 1, Luck { seed: 5, generation: 0, chance: 1 << 30 })
+}
+
+test "matches that end at each edge of a stretch" {
+  chance = chance_of(each(0.0, 0.1, 5.0, 50.0, 100.0))
+  expect_agreement(7, each(126, 127, 128, 254, 255, 300), Luck { seed: 3, generation: 9, chance })
+}
+
+test "a roll that's tied to its last digit" {
+  // Search for the chance that equals one move's roll, which isn't yet an accident.
+  luck = Luck { seed: 4, generation: 0, chance: 0 }
+  pair = accidents.Pair { host: 0, guest: 1 }
+  var roll = 0
+  for digit in reverse 0..32 {
+    higher = roll + (1 << digit)
+    if not Luck { ..luck, chance: higher }.has_accident(pair, 0, :host) { roll = higher }
+  }
+
+  expect_agreement(2, 1, Luck { ..luck, chance: roll + each(0, 1) })
+}
