@@ -1,0 +1,26 @@
+import ./cast
+
+fn three() -> List<Personality> { copy cast.starters()[..3] }
+
+test "goblins are dealt evenly, after any wishes" {
+  expect deal(three(), 8, []) == [0, 0, 0, 1, 1, 1, 2, 2]
+  expect deal(three(), 6, [("grabber", 3)]) == [0, 0, 1, 1, 1, 2]
+  expect deal(three(), 2, [("Sunny", 0)]) == [1, 2]
+  expect deal(three(), 3, [("Copycat", 1), ("Sunny", 2), ("Grabber", 0)]) == [0, 0, 2]
+}
+
+test "wishes that can't be met are refused" {
+  expect deal(three(), 8, [("Bob", 1)]) fails :unknown("Bob")
+  expect deal(three(), 8, [("Sunny", 1), ("sunny", 1)]) fails :repeated("sunny")
+  expect deal(three(), 8, [("Sunny", 5), ("Grabber", 4)]) fails :too_many
+  expect deal(three(), 8, [("Sunny", 1), ("Grabber", 1), ("Copycat", 1)]) fails :too_few
+  expect deal(three(), 2, []) fails :no_room
+  expect deal(three(), 8, [("Sunny", 7)]) fails :no_room
+}
+
+test "the village is full, and nobody's goblin is left out" (others: u8, grabbers: u8) {
+  size = Int(others) + 2 + grabbers
+  goblins = deal(three(), size, [("Grabber", grabbers)])
+  expect goblins.size == size and goblins.count(kind => kind == 1) == grabbers
+  expect goblins.has(0) and goblins.has(2)
+}
