@@ -47,7 +47,7 @@ fn Setup.after(self, parents: Generation) -> Generation uses nothing {
 }
 
 // Plays up to the generation with this number and returns it, showing each one to `visit`.
-fn Setup.play_through(self, last: Size, visit: fn(Generation)) -> Generation {
+fn Setup.play_through(self, last: Int, visit: fn(Generation)) -> Generation {
   require last >= 1
 
   var generation = @play(1, @founders)
@@ -60,7 +60,7 @@ fn Setup.play_through(self, last: Size, visit: fn(Generation)) -> Generation {
   generation
 }
 
-pub fn Setup.generation(self, number: Size) -> Generation uses nothing {
+pub fn Setup.generation(self, number: Int) -> Generation uses nothing {
   @play_through(number, _ => {})
 }
 
@@ -82,7 +82,7 @@ fn Setup.census(self, generation: Generation) -> Census {
   }
 }
 
-pub fn Setup.history(self, generations: Size) -> List<Census> uses nothing {
+pub fn Setup.history(self, generations: Int) -> List<Census> uses nothing {
   var history = List<Census>()
   _ = @play_through(generations, generation => history.push(@census(generation)))
   history
