@@ -1,6 +1,6 @@
 test "the starters can be read" {
   expect starters().map(goblin => goblin.name).join(" ")
-    == "Sunny Grabber Copycat Patience Grudge Switcher Sneak Wary"
+    == "Sunny Grabber Copycat Patience Grudge Switcher Sneak Wary Trickster"
 }
 
 test "case, spacing, comments and a Windows editor make no difference" {

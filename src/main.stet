@@ -18,7 +18,7 @@ data Options {
   rounds: Count = 100,                 // rounds in each match
   accidents: accidents.Percent = 5.0,  // percentage of moves that go wrong
   // percentage of goblins who copy a richer one in each generation
-  turnover: succession.Turnover = 5,
+  turnover: succession.Turnover = 3,
   seed: u64 = 1,  // another seed gives other accidents
   start: List<(Text, Size)>,  // start with N goblins of this personality
   plain: Bool,  // play one match at a time, which is slower and gives the same results

@@ -43,3 +43,7 @@ goblin Sneak  # only shares to calm you down
 goblin Wary  # has to be won over
   if they shared twice: share
   otherwise: cheat
+
+goblin Trickster  # takes turns sharing and cheating, whatever you do
+  if I shared: cheat
+  otherwise: share

@@ -17,6 +17,7 @@ fn model_move(name: Str, mine: [Bool], theirs: [Bool]) -> Bool {
     "Switcher" => i_cheated != they_cheated
     "Sneak" => not (they_cheated_twice and i_cheated)
     "Wary" => theirs.last_items(2) != [false, false]
+    "Trickster" => mine.last() == false
     else => panic("the model doesn't know {name}")
   }
 }
@@ -63,7 +64,7 @@ fn model_history(setup: Setup, generations: Size) -> List<Census> {
   history
 }
 
-type Starter = Int where 0 <= it < 8
+type Starter = Int where 0 <= it < 9
 type Founders = List<Starter> where it.size <= 12
 type Few = Int where 1 <= it <= 8
 
@@ -81,7 +82,7 @@ test "both engines give the model's history" (
 }
 
 fn small_village() -> Setup {
-  founders: List<Size> = List.filled_by(36, goblin => goblin % 8)
+  founders: List<Size> = List.filled_by(36, goblin => goblin % 9)
   Setup {
     cast: cast.starters(),
     founders,
