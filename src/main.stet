@@ -2,9 +2,11 @@
 import cli
 import io
 import system
+import terminal
 import ./accidents
 import ./candy
 import ./cast
+import ./chart
 import ./founders
 import ./personality { Personality }
 import ./succession
@@ -26,6 +28,7 @@ data Options {
 } where is_countable(goblins, rounds), "that many goblins and rounds make too much candy to count"
 
 type Command =
+  | run(files: List<cli.File>, Span)      // chart the village's trust over the generations
   | history(files: List<cli.File>, Span)  // list each generation's trust, candy and personalities
   | starters                              // print the starter goblins, and how to write your own
 
@@ -91,9 +94,19 @@ fn Options.setup(self, files: [cli.File]) -> Setup {
   }
 }
 
+fn Options.heading(self) -> Text {
+  "{@goblins} goblins, {@rounds.with_noun("round", "rounds")} a match, {@accidents}% accidents, "
+    + "{@turnover}% turnover, seed {@seed}\n"
+}
+
 // Returns what the command prints.
 fn run(options: Options) -> Text {
   match options.command {
+    :run(files, span) => {
+      setup = options.setup(files)
+      has_color = terminal.palette(:output) is not (:plain | :no_color)
+      "{options.heading()}\n{chart.draw(setup, setup.history(span.generations), has_color)}"
+    }
     :history(files, span) => {
       setup = options.setup(files)
       tables.history(setup, setup.history(span.generations))

@@ -39,6 +39,15 @@ test "cheating spreads through a village that never answers it" with scenarios {
   })
 }
 
+test "run draws the chart, with no color codes in a pipe" with scenarios {
+  with_files(() => {
+    lines = printed("run kind mean --goblins 4 --rounds 10 --accidents 0 --start Mean=1")
+    expect lines[0] == "4 goblins, 10 rounds a match, 0% accidents, 3% turnover, seed 1"
+    expect lines.has("Mean │▃▇{"█".repeat(48)}│ 1 → 4")
+    expect lines.has("Trust began at 75.0% and ended at 0.0%.")
+  })
+}
+
 test "the starters are printed as a file that gives the same history" with scenarios {
   with_files(() => {
     scenarios.write_file("saved", run_command("starters").stdout)
