@@ -28,9 +28,10 @@ data Options {
 } where is_countable(goblins, rounds), "that many goblins and rounds make too much candy to count"
 
 type Command =
-  | run(files: List<cli.File>, Span)      // chart the village's trust over the generations
+  | run(files: List<cli.File>, Span)  // chart the village's trust over the generations
   | history(files: List<cli.File>, Span)  // list each generation's trust, candy and personalities
-  | starters                              // print the starter goblins, and how to write your own
+  | standings(generation: Count, files: List<cli.File>)  // rank one generation's goblins
+  | starters  // print the starter goblins, and how to write your own
 
 data Span {
   generations: Count = 100,  // how many generations to play
@@ -110,6 +111,10 @@ fn run(options: Options) -> Text {
     :history(files, span) => {
       setup = options.setup(files)
       tables.history(setup, setup.history(span.generations))
+    }
+    :standings(number, files) => {
+      setup = options.setup(files)
+      tables.standings(setup, setup.generation(number))
     }
     :starters => cast.starter_text()
   }

@@ -48,6 +48,16 @@ test "run draws the chart, with no color codes in a pipe" with scenarios {
   })
 }
 
+test "the standings show who copies whom, and the next generation follows them" with scenarios {
+  with_files(() => {
+    options = "kind mean --goblins 2 --rounds 10 --accidents 0"
+    expect printed("standings 1 {options}")
+      == ["Place Goblin Candy Copies", "1 Mean 2 50", "2 Kind 1 0 Mean 2"]
+    expect printed("standings 2 {options}")[1..].map(line => line[2..]).sorted()
+      == ["Mean 1 10", "Mean 2 10"]
+  })
+}
+
 test "the starters are printed as a file that gives the same history" with scenarios {
   with_files(() => {
     scenarios.write_file("saved", run_command("starters").stdout)
