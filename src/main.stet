@@ -9,6 +9,7 @@ import ./cast
 import ./chart
 import ./founders
 import ./personality { Personality }
+import ./replay
 import ./succession
 import ./tables
 import ./village { Setup }
@@ -31,6 +32,9 @@ type Command =
   | run(files: List<cli.File>, Span)  // chart the village's trust over the generations
   | history(files: List<cli.File>, Span)  // list each generation's trust, candy and personalities
   | standings(generation: Count, files: List<cli.File>)  // rank one generation's goblins
+  | matches(generation: Count, goblin: Count, files: List<cli.File>)  // list one goblin's matches
+  // show one match, round by round
+  | replay(generation: Count, goblin: Count, other: Count, files: List<cli.File>)
   | starters  // print the starter goblins, and how to write your own
 
 data Span {
@@ -95,6 +99,15 @@ fn Options.setup(self, files: [cli.File]) -> Setup {
   }
 }
 
+// Turns a goblin's number, which starts at 1, into its index.
+fn Options.goblin_index(self, number: Count) -> Size {
+  if number > @goblins {
+    fail Refused { message: "there's no goblin {number}, since the village has {@goblins}" }
+  }
+
+  number - 1
+}
+
 fn Options.heading(self) -> Text {
   "{@goblins} goblins, {@rounds.with_noun("round", "rounds")} a match, {@accidents}% accidents, "
     + "{@turnover}% turnover, seed {@seed}\n"
@@ -115,6 +128,17 @@ fn run(options: Options) -> Text {
     :standings(number, files) => {
       setup = options.setup(files)
       tables.standings(setup, setup.generation(number))
+    }
+    :matches(number, goblin, files) => {
+      me = options.goblin_index(goblin)
+      setup = options.setup(files)
+      replay.matches(setup, setup.generation(number), me)
+    }
+    :replay(number, goblin, other, files) => {
+      (me, them) = (options.goblin_index(goblin), options.goblin_index(other))
+      if me == them { fail Refused { message: "a goblin doesn't meet itself" } }
+      setup = options.setup(files)
+      replay.one_match(setup, setup.generation(number), me, them)
     }
     :starters => cast.starter_text()
   }

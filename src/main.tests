@@ -58,6 +58,18 @@ test "the standings show who copies whom, and the next generation follows them" 
   })
 }
 
+test "goblins are numbered from 1, and either may be named first" with scenarios {
+  with_files(() => {
+    options = "kind mean --goblins 3 --rounds 2 --accidents 0"
+    expect printed("matches 1 3 {options}")[3..5] == ["Kind 1 10 0", "Kind 2 10 0"]
+    expect printed("replay 1 1 3 {options}").has("Total 0 10")
+    expect printed("replay 1 3 1 {options}").has("Total 10 0")
+    expect_refusal("matches 1 4 {options}", "there's no goblin 4, since the village has 3")
+    expect_refusal("replay 1 1 4 {options}", "there's no goblin 4, since the village has 3")
+    expect_refusal("replay 1 2 2 {options}", "a goblin doesn't meet itself")
+  })
+}
+
 test "the starters are printed as a file that gives the same history" with scenarios {
   with_files(() => {
     scenarios.write_file("saved", run_command("starters").stdout)
