@@ -27,6 +27,14 @@ pub fn mentors(candy: [Int], ranking: [Size], turnover: Turnover) -> List<Size> 
     mentor < candy.size and (mentor == goblin or candy[mentor] > candy[goblin])
   }
 
+  // Each of the poorest does copy someone, if the goblin as far from the top earned more.
+  claim every place in 0..candy.size {
+    poor = ranking[candy.size - 1 - place]
+    if place * 100 < candy.size * turnover and candy[ranking[place]] > candy[poor] {
+      result[poor] != poor
+    }
+  }
+
   var chosen: List<Size> = List.filled_by(candy.size, goblin => goblin)
   for place in 0..(candy.size * turnover).ceil_div(100) {
     rich = ranking[place]
