@@ -9,9 +9,10 @@ expect_agreement() {
   diff plain fast
 }
 
-# A lesson-sized run.
-expect_agreement history
-[ "$(wc -l < fast)" -eq 101 ]
+# A lesson-sized run has the same history on every machine. This checksum is that of
+# `history --plain`, which takes too long to run here in full. slow/lesson.sh does that.
+[ "$("$PROGRAM" history | cksum)" = "2547677985 10605" ]
+expect_agreement history --generations 10
 
 for accidents in 0 0.01 37.5 100; do
   expect_agreement history --goblins 83 --rounds 300 --generations 4 --accidents $accidents --seed 9
