@@ -17,3 +17,24 @@
 5. Every goblin meets every other exactly once in a generation, and accidents favor nobody.
 6. Only success spreads: a goblin keeps its personality or copies one who earned more, and the
    village stays the same size.
+
+## Other rules that a user would notice
+- Generations, goblins and rounds are numbered from 1. A goblin keeps its number when it copies
+  another's personality.
+- The first generation is numbered in the order that the personalities were written, and the earliest
+  get any goblins left over. Every personality gets at least one, unless `--start` gives it 0, or the
+  run is refused.
+- A personality that has died out never returns.
+- Accidents depend on the seed, the generation, the two goblins' numbers and the round, and not on
+  personalities. The chance is rounded to a multiple of 1 in 2^32.
+- Keywords and names ignore case. A name is one word, and no two goblins may share one, even across
+  files. Files are UTF-8, and `#` begins a comment.
+- A rule that could never be used is refused as a mistake, and so is a file with no goblins. Only the
+  first mistake is reported.
+- Trust counts the moves that were made, accidents included. It's printed as 0.0% or 100.0% only if
+  that's exact.
+- The chart has 50 columns, each the average of its generations. Anything above zero leaves a mark.
+  It has colors only on a terminal, and not under NO_COLOR.
+- Turnover is a whole percentage up to 50. The only limit on size is that goblins² × rounds × 5 can't
+  pass 2^56, so that candy can always be counted.
+- The exit code is 2 for a mistake in a file or an option, and nothing is printed but the message.
