@@ -42,8 +42,10 @@ fn turn_cells(personality: Personality, memory: Memory, meant: Move, made: Move)
   ["{why}: {meant}", if made == meant { made.past_tense } else { "{made.past_tense} (oops!)" }]
 }
 
-const payoff_key = "If both share, each gets {payoff(:share, :share)}. If both cheat, each gets {payoff(:cheat, :cheat)}.\n"
-  + "If only one cheats, it gets {payoff(:cheat, :share)} and the other gets {payoff(:share, :cheat)}.\n"
+const payoff_key = "If both share, each gets {payoff(:share, :share)}. "
+  + "If both cheat, each gets {payoff(:cheat, :cheat)}.\n"
+  + "If only one cheats, it gets {payoff(:cheat, :share)} "
+  + "and the other gets {payoff(:share, :cheat)}.\n"
   + "\"oops!\" is an accident, which turns a move into its opposite.\n"
 
 // Lists one match round by round.
