@@ -5,19 +5,14 @@
 // among them. Accidents and the counts of moves are worked out across the lanes too, so a round has
 // no step for any single match.
 import parallel
-import ./accidents { Chance, Side, high_half, low_half, roll_digits, strip_size }
+import ./accidents { high_half, low_half, strip_size }
 import ./candy { payoff }
+import ./dice { Dice, Keys, stretch_rounds }
+import ./lanes { Lanes, lanes_of, no_lanes, select, tile_strips }
 import ./personality { possible_memories }
 import ./plain { Ledger, Tournament }
 
-const tile_hosts = 16
 const memory_count = 21
-
-// One bit for each match of a tile. Word k is host k's strip.
-type Lanes = [u32; tile_hosts]
-
-const no_lanes: Lanes = [0; tile_hosts]
-const all_lanes: Lanes = [0xffff_ffff; tile_hosts]
 
 // A choice for each of `possible_memories`, in that order.
 type Choices = [Lanes; memory_count]
@@ -25,7 +20,6 @@ type Choices = [Lanes; memory_count]
 // A small number for each match, with its lowest binary digit first. A long match is played in
 // stretches, so that the counts fit.
 const count_digits = 7
-const stretch_rounds = (1 << count_digits) - 1
 type Counts = [Lanes; count_digits]
 
 // How many rounds of a stretch the host cheated in, the guest did, and both did.
@@ -43,13 +37,14 @@ pub fn play(tournament: Tournament) -> Ledger {
   size = tournament.goblins.size
   windows = choice_windows(tournament)
   parallel.fold(
-    size.ceil_div(tile_hosts),
+    size.ceil_div(tile_strips),
     parts,
     Ledger { candy: List.filled(size, 0) },
     (edit ledger, band) => {
-      first_host = band * tile_hosts
+      var dice = Dice.new()
+      first_host = band * tile_strips
       for strip in 0..(size - first_host - 1).ceil_div(strip_size) {
-        play_tile(tournament, windows, first_host, strip, edit ledger)
+        play_tile(tournament, windows, first_host, strip, edit dice, edit ledger)
       }
     },
     (edit ledger, take part) => {
@@ -65,7 +60,7 @@ pub fn play(tournament: Tournament) -> Ledger {
 fn choice_windows(tournament: Tournament) -> List<List<u32>> {
   possible_memories().map(memory => {
     cheats = tournament.cast.map(personality => u32(personality.choose(memory) == :cheat))
-    var windows = List.filled(tournament.goblins.size + tile_hosts, u32(0)), window: u32 = 0
+    var windows = List.filled(tournament.goblins.size + tile_strips, u32(0)), window: u32 = 0
     for goblin, kind in reverse tournament.goblins {
       window = (window <<% 1) | cheats[kind]
       windows[goblin] = window
@@ -80,39 +75,38 @@ simd fn play_tile(
   windows: [List<u32>],
   first_host: Size,
   strip: Size,
+  edit dice: Dice,
   edit ledger: Ledger,
 ) {
   first_guest = first_host + 1 + strip * strip_size
   var host_choices = [no_lanes; memory_count], guest_choices = [no_lanes; memory_count]
   for memory in 0..memory_count {
-    hosts = windows[memory][first_host..first_host + tile_hosts]
-    guests = windows[memory][first_guest..first_guest + tile_hosts]
-    for k in 0..tile_hosts { host_choices[memory][k] = 0 -% (hosts[k] & 1) }
-    for k in 0..tile_hosts { guest_choices[memory][k] = guests[k] }
+    hosts = windows[memory][first_host..first_host + tile_strips]
+    guests = windows[memory][first_guest..first_guest + tile_strips]
+    for k in 0..tile_strips { host_choices[memory][k] = 0 -% (hosts[k] & 1) }
+    for k in 0..tile_strips { guest_choices[memory][k] = guests[k] }
   }
 
-  var keys = Keys { low: no_lanes, high: no_lanes }
-  for k in 0..tile_hosts {
-    key = tournament.luck.strip_key(first_host + k, strip)
-    keys.low[k] = low_half(key)
-    keys.high[k] = high_half(key)
+  keys = Keys {
+    low: lanes_of(k => low_half(tournament.luck.strip_key(first_host + k, strip))),
+    high: lanes_of(k => high_half(tournament.luck.strip_key(first_host + k, strip))),
   }
 
-  chance = tournament.luck.chance
   var last = Moves { host: no_lanes, guest: no_lanes }, before = last
   for start in 0..tournament.rounds by stretch_rounds {
     end = min(start + stretch_rounds, tournament.rounds)
+    dice.roll(keys, lanes_of(_ => 0xffff_ffff), tournament.luck.chance, start, end - start)
     zeros = [no_lanes; count_digits]
     var cheats = Cheats { host: zeros, guest: zeros, both: zeros }
     for round in start..end {
-      host_slips = roll_accidents(keys, chance, round, :host)
-      guest_slips = roll_accidents(keys, chance, round, :guest)
+      host_slips = dice.accidents(round - start, :host)
+      guest_slips = dice.accidents(round - start, :guest)
       host_meant = choose(host_choices, round, last.host, last.guest, before.host, before.guest)
       guest_meant = choose(guest_choices, round, last.guest, last.host, before.guest, before.host)
       before = last
 
       var both = no_lanes
-      for k in 0..tile_hosts {
+      for k in 0..tile_strips {
         last.host[k] = host_meant[k] ^ host_slips[k]
         last.guest[k] = guest_meant[k] ^ guest_slips[k]
         both[k] = last.host[k] & last.guest[k]
@@ -125,15 +119,6 @@ simd fn play_tile(
 
     pay(cheats, u32(end - start), first_host, first_guest, edit ledger)
   }
-}
-
-inline fn select(mask: Lanes, if_clear: Lanes, if_set: Lanes) -> Lanes {
-  var chosen = no_lanes
-  for k in 0..tile_hosts {
-    chosen[k] = if_clear[k] ^ (mask[k] & (if_clear[k] ^ if_set[k]))
-  }
-
-  chosen
 }
 
 // Selects among the four choices from `at` on, by the moves of one round.
@@ -173,61 +158,23 @@ inline fn choose(
   )
 }
 
-// The halves of each strip's key.
-type Keys { low: Lanes, high: Lanes }
-
-// Returns the lanes whose roll is below the chance. It compares digits from the top until no lane
-// is still tied, which usually takes 12 of them.
-inline fn roll_accidents(keys: Keys, chance: Chance, round: Size, side: Side) -> Lanes {
-  if chance == 0 { return no_lanes }
-  if chance == 1 << roll_digits { return all_lanes }
-
-  move_salt = accidents.move_salt(round, side)
-  var salted = keys
-  for k in 0..tile_hosts {
-    salted.low[k] ^= low_half(move_salt)
-    salted.high[k] ^= high_half(move_salt)
-  }
-
-  var below = no_lanes, tied = all_lanes
-  for group in reverse 0..roll_digits / 4 {
-    for within in reverse 0..4 {
-      digit = group * 4 + within
-      salt = accidents.digit_salt(digit)
-      wanted = 0 -% u32((chance >> digit) & 1)
-      for k in 0..tile_hosts {
-        rolled =
-          accidents.digit_word(salted.low[k] ^ low_half(salt), salted.high[k] ^ high_half(salt))
-        below[k] |= tied[k] & wanted & ~rolled
-        tied[k] &= ~(rolled ^ wanted)
-      }
-    }
-
-    var any_tied: u32 = 0
-    for k in 0..tile_hosts { any_tied |= tied[k] }
-    if any_tied == 0 { break }
-  }
-
-  below
-}
-
 // Adds 1 to the counts of these lanes.
 inline fn count(edit counts: Counts, lanes: Lanes) {
   var carry = lanes
   for digit in 0..count_digits {
-    for k in 0..tile_hosts {
+    for k in 0..tile_strips {
       (counts[digit][k], carry[k]) = (counts[digit][k] ^ carry[k], counts[digit][k] & carry[k])
     }
   }
 }
 
 // Returns the count of each host's match with the guest at this place in its strip.
-inline fn counts_at(counts: Counts, place: Size) -> [u32; tile_hosts] {
+inline fn counts_at(counts: Counts, place: Size) -> [u32; tile_strips] {
   require place < strip_size
 
   var numbers = no_lanes
   for digit in 0..count_digits {
-    for k in 0..tile_hosts { numbers[k] |= ((counts[digit][k] >> place) & 1) << digit }
+    for k in 0..tile_strips { numbers[k] |= ((counts[digit][k] >> place) & 1) << digit }
   }
 
   numbers
@@ -250,24 +197,24 @@ inline fn pay(
   first_guest: Size,
   edit ledger: Ledger,
 ) {
-  guest_count = min(ledger.candy.size - first_guest, tile_hosts + strip_size - 1)
-  var host_candy = no_lanes, shares = no_lanes, guest_candy = [u32(0); tile_hosts + strip_size]
+  guest_count = min(ledger.candy.size - first_guest, tile_strips + strip_size - 1)
+  var host_candy = no_lanes, shares = no_lanes, guest_candy = [u32(0); tile_strips + strip_size]
   for place in 0..strip_size {
     host = counts_at(cheats.host, place)
     guest = counts_at(cheats.guest, place)
     both = counts_at(cheats.both, place)
-    for k in 0..tile_hosts {
+    for k in 0..tile_strips {
       is_real = u32(place + k) < u32(guest_count)
       host_candy[k] +%= if is_real { earnings(rounds, host[k], guest[k], both[k]) } else { 0 }
       shares[k] +%= if is_real { rounds +% rounds -% host[k] -% guest[k] } else { 0 }
     }
 
-    for k in 0..tile_hosts {
+    for k in 0..tile_strips {
       guest_candy[place + k] +%= earnings(rounds, guest[k], host[k], both[k])
     }
   }
 
-  for k in 0..min(guest_count, tile_hosts) {
+  for k in 0..min(guest_count, tile_strips) {
     ledger.candy[first_host + k] += host_candy[k]
     ledger.shares += shares[k]
   }

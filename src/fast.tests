@@ -55,12 +55,13 @@ test "villages that end at each edge of a tile" {
 }
 
 test "a village with more bands than there are parts" {
-  expect_agreement(parts * tile_hosts + 20, 1, Luck { seed: 5, generation: 0, chance: 1 << 30 })
+  expect_agreement(parts * tile_strips + 20, 1, Luck { seed: 5, generation: 0, chance: 1 << 30 })
 }
 
 test "matches that end at each edge of a stretch" {
   chance = chance_of(each(0.0, 0.1, 5.0, 50.0, 100.0))
-  expect_agreement(7, each(126, 127, 128, 254, 255, 300), Luck { seed: 3, generation: 9, chance })
+  rounds = each(119, 120, 121, 126, 127, 128, 240, 241, 254, 255, 300)
+  expect_agreement(7, rounds, Luck { seed: 3, generation: 9, chance })
 }
 
 test "a roll that's tied to its last digit" {
