@@ -5,11 +5,8 @@
 // a tie are then queued, and finished side by side with others from other moves.
 import masks
 import ./accidents { Chance, Side, digit_word, high_half, low_half, roll_digits }
+import ./board { Board, stretch_moves, stretch_rounds }
 import ./lanes { Lanes, lanes_of, load, no_lanes, store, tile_strips }
-
-// A long match is played in stretches of this many rounds.
-pub const stretch_rounds = 120
-const stretch_moves = 2 * stretch_rounds
 
 // After this many digits, one strip in 16 still has a tie.
 const first_digits = 9
@@ -47,11 +44,9 @@ inline fn Keys.salted(self, salt: Salt) -> Keys {
 }
 
 pub type Dice {
-  // The accidents of the last stretch that was rolled, with a word for each strip of each move.
-  slips: [u32; stretch_moves * tile_strips] = [0; stretch_moves * tile_strips],
   // The lanes that are still tied in the last batch.
   last_ties: [u32; batch_strips] = [0; batch_strips],
-  // For each strip in the queue: its tied lanes, its move's key, and its place in `slips`.
+  // For each strip in the queue: its tied lanes, its move's key, and its place on the board.
   queued_lanes: [u32; queue_room] = [0; queue_room],
   queued_lows: [u32; queue_room] = [0; queue_room],
   queued_highs: [u32; queue_room] = [0; queue_room],
@@ -63,14 +58,8 @@ pub type Dice {
 
 pub inline fn Dice.new() -> Dice { Dice {} }
 
-// Returns the lanes in which this move goes wrong. The round counts from the start of the stretch.
-pub inline fn Dice.accidents(self, round: Size, side: Side) -> Lanes {
-  require round < stretch_rounds
-
-  load(@slips, (2 * round + Int(side)) * tile_strips)
-}
-
-// Rolls a stretch that begins at round `start`. Only the lanes in `playing` have accidents.
+// Fills the board with the accidents of the stretch that begins at round `start`. Only the lanes in
+// `playing` have any.
 pub simd fn Dice.roll(
   edit self,
   keys: Keys,
@@ -78,12 +67,13 @@ pub simd fn Dice.roll(
   chance: Chance,
   start: Size,
   rounds: Size,
+  edit board: Board,
 ) {
   require 1 <= rounds <= stretch_rounds
 
   if chance == 0 or chance == 1 << roll_digits {
     slips = if chance == 0 { no_lanes } else { playing }
-    for move in 0..2 * rounds { store(edit @slips, move * tile_strips, slips) }
+    for move in 0..2 * rounds { store(edit board.words, move * tile_strips, slips) }
     return
   }
 
@@ -114,18 +104,18 @@ pub simd fn Dice.roll(
     if batch > 0 { queued = @queue_ties(keys, queued, batch - 1, ties) }
     ties = 0
     for row in 0..batch_moves {
-      store(edit @slips, (first + row) * tile_strips, rolls[row].below)
+      store(edit board.words, (first + row) * tile_strips, rolls[row].below)
       store(edit @last_ties, row * tile_strips, rolls[row].tied)
       ties |= u64(masks.bitmask_x16(k => rolls[row].tied[k] != 0)) << (row * tile_strips)
     }
 
     if queued > queue_limit {
-      @settle_queue(queued, chance)
+      @settle_queue(queued, chance, edit board)
       queued = 0
     }
   }
 
-  @settle_queue(@queue_ties(keys, queued, batches - 1, ties), chance)
+  @settle_queue(@queue_ties(keys, queued, batches - 1, ties), chance, edit board)
 }
 
 // How the lanes' rolls compare with the chance, going by the digits so far.
@@ -183,8 +173,8 @@ inline fn Dice.queue_strip(edit self, keys: Keys, at: Size, place: Size) {
   @queued_places[at] = u16(place)
 }
 
-// Rolls the rest of the digits for the queued strips, and adds their accidents to `slips`.
-inline fn Dice.settle_queue(edit self, queued: Size, chance: Chance) {
+// Rolls the rest of the digits for the queued strips, and adds their accidents to the board.
+inline fn Dice.settle_queue(edit self, queued: Size, chance: Chance, edit board: Board) {
   require queued <= queue_limit + batch_strips
 
   for row in 0..2 {
@@ -210,5 +200,5 @@ inline fn Dice.settle_queue(edit self, queued: Size, chance: Chance) {
     }
   }
 
-  for at in 0..queued { @slips[@queued_places[at]] |= @queued_lanes[at] }
+  for at in 0..queued { board.words[@queued_places[at]] |= @queued_lanes[at] }
 }

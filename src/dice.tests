@@ -18,11 +18,12 @@ fn expect_plain_accidents(edit dice: Dice, luck: Luck, hosts: Size, start: Size,
   }
 
   playing = lanes_of(k => ~(u32(1) << k))
-  dice.roll(keys, playing, luck.chance, start, rounds)
+  var board = Board {}
+  dice.roll(keys, playing, luck.chance, start, rounds, edit board)
   for round in 0..rounds {
     for side in Side.all {
       words = List.filled_by(hosts, host => plain_accidents(luck, host, start + round, side))
-      expect dice.accidents(round, side) == lanes_of(k => words[k % hosts] & playing[k])
+      expect board.get(round, side) == lanes_of(k => words[k % hosts] & playing[k])
     }
   }
 }

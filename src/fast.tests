@@ -76,3 +76,7 @@ test "a roll that's tied to its last digit" {
 
   expect_agreement(2, 1, Luck { ..luck, chance: roll + each(0, 1) })
 }
+
+test "matches that end at each round of a group that's counted together" {
+  expect_agreement(5, each(0..=17), Luck { seed: 6, generation: 1, chance: chance_of(20.0) })
+}

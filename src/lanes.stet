@@ -14,8 +14,10 @@ pub inline fn lanes_of(word: fn(Size) -> u32) -> Lanes {
   lanes
 }
 
+pub inline fn in_both(a: Lanes, b: Lanes) -> Lanes { lanes_of(k => a[k] & b[k]) }
+
 pub inline fn select(mask: Lanes, if_clear: Lanes, if_set: Lanes) -> Lanes {
-  lanes_of(k => if_clear[k] ^ (mask[k] & (if_clear[k] ^ if_set[k])))
+  lanes_of(k => (if_clear[k] & ~mask[k]) | (if_set[k] & mask[k]))
 }
 
 pub inline fn load(words: [u32], at: Size) -> Lanes {

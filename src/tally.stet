@@ -1,0 +1,171 @@
+// Counts the cheating in a tile's matches, and turns that into candy.
+import ./accidents { strip_size }
+import ./board { Board, stretch_rounds }
+import ./candy { payoff }
+import ./lanes { Lanes, in_both, lanes_of, no_lanes, select, tile_strips }
+
+// Rounds are counted this many at a time, so that most carries don't have far to go.
+const group_rounds = 8
+
+// A count for each match. Byte b of row r is for the match at place 8b + r of each strip.
+type Counts = [Lanes; 8]
+
+// As it's being counted, it has a row for each of these binary digits instead.
+const count_digits = 7
+
+expect stretch_rounds < 1 << count_digits and stretch_rounds % group_rounds == 0
+
+// Counts the rounds in which each lane in `playing` is set.
+inline fn count(groups: Size, playing: Lanes, lanes_in: fn(Size) -> Lanes) -> Counts {
+  var rows = [no_lanes; 8]
+  for group in 0..groups {
+    var twos = [no_lanes; 4], fours = [no_lanes; 2]
+    for at in 0..4 {
+      round = group * group_rounds + 2 * at
+      twos[at] = add_two(edit rows[0], lanes_in(round), lanes_in(round + 1))
+    }
+
+    for at in 0..2 {
+      fours[at] = add_two(edit rows[1], twos[2 * at], twos[2 * at + 1])
+    }
+
+    var carry = add_two(edit rows[2], fours[0], fours[1])
+    for digit in 3..count_digits { carry = add_two(edit rows[digit], carry, no_lanes) }
+  }
+
+  for digit in 0..count_digits { rows[digit] = in_both(rows[digit], playing) }
+  swap_bits(swap_bits(swap_bits(rows, 4, 0xf0f0_f0f0), 2, 0xcccc_cccc), 1, 0xaaaa_aaaa)
+}
+
+// Adds two bits to a digit, and returns the carry.
+inline fn add_two(edit digit: Lanes, a: Lanes, b: Lanes) -> Lanes {
+  carry = lanes_of(k => (a[k] & b[k]) | (digit[k] & (a[k] | b[k])))
+  digit = lanes_of(k => digit[k] ^ a[k] ^ b[k])
+  carry
+}
+
+// One step of transposing 8 by 8 bits. Rows that are `gap` apart trade bits that are as far apart.
+inline fn swap_bits(rows: [Lanes; 8], gap: Size, upper_bits: u32) -> [Lanes; 8] {
+  upper = lanes_of(_ => upper_bits)
+  var swapped = [no_lanes; 8]
+  for row in 0..8 {
+    other = rows[row ^ gap]
+    swapped[row] = if row & gap == 0 {
+      select(upper, rows[row], lanes_of(k => other[k] <<% gap))
+    } else {
+      select(upper, lanes_of(k => other[k] >> gap), rows[row])
+    }
+  }
+
+  swapped
+}
+
+// From here on, a word holds two 16-bit numbers, for two matches that are half a strip apart. None
+// is more than the candy for 16 matches' stretches, so one never spills into the other.
+const half_strip = strip_size / 2
+
+inline fn first_of(pair: u32) -> u32 { pair & 0xffff }
+inline fn second_of(pair: u32) -> u32 { pair >> 16 }
+
+inline fn pair_at(counts: Counts, place: Size) -> Lanes {
+  lanes_of(k => (counts[place % 8][k] >> (place / 8 * 8)) & 0x00ff_00ff)
+}
+
+// How many rounds were played, and in how many of them I cheated, they did, and we both did.
+type Outcome {
+  rounds: Lanes = no_lanes,
+  mine: Lanes = no_lanes,
+  theirs: Lanes = no_lanes,
+  both: Lanes = no_lanes,
+}
+
+inline fn Outcome.add(edit self, other: Outcome) {
+  for k in 0..tile_strips {
+    @rounds[k] +%= other.rounds[k]
+    @mine[k] +%= other.mine[k]
+    @theirs[k] +%= other.theirs[k]
+    @both[k] +%= other.both[k]
+  }
+}
+
+// This starts from the candy for sharing in every round, and allows for each kind of cheating. Some
+// of those terms are negative, so they wrap, but their sum doesn't.
+inline fn Outcome.earnings(self) -> Lanes {
+  sharing = payoff(:share, :share)
+  for_mine = payoff(:cheat, :share) - sharing
+  for_theirs = payoff(:share, :cheat) - sharing
+  for_both = payoff(:cheat, :cheat) - sharing - for_mine - for_theirs
+  lanes_of(k => {
+    @rounds[k] *% u32(sharing)
+      +% @mine[k] *% u32.wrap(for_mine)
+      +% @theirs[k] *% u32.wrap(for_theirs)
+      +% @both[k] *% u32.wrap(for_both)
+  })
+}
+
+inline fn Outcome.shares(self) -> Lanes {
+  lanes_of(k => @rounds[k] +% @rounds[k] -% @mine[k] -% @theirs[k])
+}
+
+// The guests of 16 hosts in a row are within this many places.
+pub const guest_span = tile_strips + strip_size
+
+// Pays for the matches in `playing`, and returns how many of their moves were shares. Strip k has
+// the host `first_host + k`, and its guests begin at `first_guest + k`.
+pub inline fn pay(
+  edit board: Board,
+  rounds: Size,
+  playing: Lanes,
+  first_host: Size,
+  first_guest: Size,
+  edit candy: [Int],
+) -> Int {
+  require rounds <= stretch_rounds
+  require first_host + tile_strips <= candy.size, first_guest + guest_span <= candy.size
+
+  groups = rounds.ceil_div(group_rounds)
+  for unplayed in rounds..groups * group_rounds {
+    board.set(unplayed, :host, no_lanes)
+    board.set(unplayed, :guest, no_lanes)
+  }
+
+  host_cheats = count(groups, playing, round => board.get(round, :host))
+  guest_cheats = count(groups, playing, round => board.get(round, :guest))
+  both_cheats =
+    count(groups, playing, round => in_both(board.get(round, :host), board.get(round, :guest)))
+
+  var total = Outcome {}, near = no_lanes, far = no_lanes
+  for place in 0..half_strip {
+    guest = Outcome {
+      rounds: lanes_of(k => ((playing[k] >> place) & 0x0001_0001) * u32(rounds)),
+      mine: pair_at(guest_cheats, place),
+      theirs: pair_at(host_cheats, place),
+      both: pair_at(both_cheats, place),
+    }
+
+    total.add(guest)
+
+    // Strip k's guest is number k + place, which is in `near` if that's below 16, or else in `far`.
+    earned = guest.earnings()
+    moved = lanes_of(k => earned[(k + tile_strips - place) % tile_strips])
+    near = lanes_of(k => near[k] +% (if k >= place { moved[k] } else { 0 }))
+    far = lanes_of(k => far[k] +% (if k < place { moved[k] } else { 0 }))
+  }
+
+  hosts = Outcome { ..total, mine: total.theirs, theirs: total.mine }.earnings()
+  award(edit candy, first_host, lanes_of(k => first_of(hosts[k]) + second_of(hosts[k])))
+  award(edit candy, first_guest, lanes_of(k => first_of(near[k])))
+  award(edit candy, first_guest + half_strip, lanes_of(k => first_of(far[k]) + second_of(near[k])))
+  award(edit candy, first_guest + strip_size, lanes_of(k => second_of(far[k])))
+
+  shared = total.shares()
+  var shares: u32 = 0
+  for k in 0..tile_strips { shares += first_of(shared[k]) + second_of(shared[k]) }
+  shares
+}
+
+inline fn award(edit candy: [Int], first: Size, earned: Lanes) {
+  require first + tile_strips <= candy.size
+
+  for k in 0..tile_strips { candy[first + k] += earned[k] }
+}
