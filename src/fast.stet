@@ -1,104 +1,122 @@
-// Plays 512 matches at once. Each match is a one-bit lane of a vector, where 1 means "cheat".
-//
-// A *tile* is 16 hosts in a row, each with one strip of 32 guests. A personality becomes 21 bits,
-// one for each memory that it could have, and the lanes' remembered moves are the masks that select
-// among them. Accidents and the counts of moves are worked out across the lanes too, so a round has
-// no step for any single match.
-import parallel
-import ./accidents { high_half, low_half, strip_size }
+// Plays a tournament a tile of 512 matches at a time, on all cores. A tile's accidents are rolled
+// onto a board, its moves are played there, and then they're counted and paid for. None of that has
+// a step for any single match.
+import ./accidents { Luck, high_half, low_half }
 import ./board { Board, stretch_rounds }
 import ./dice { Dice, Keys }
-import ./lanes { lanes_of, no_lanes, tile_strips }
-import ./moves { Memories, memory_count }
-import ./personality { possible_memories }
+import ./lanes { Lanes, lanes_of, no_lanes, select }
+import ./moves { Choices, Memories, memory_count }
+import ./personality { Personality }
 import ./plain { Ledger, Tournament }
-import ./tally { guest_span }
+import ./playbook { Habits, Playbook }
+import ./tally
+import ./tiles { Band, Cursor, empty_seats }
 
-// The hosts are split into this many parts for the cores, each with a ledger of its own.
-const parts = 16
+// The cores take a part of the tournament at a time. More parts share the work more evenly, but
+// each has its own candy to add up afterward.
+const most_parts = 16
 
-pub fn play(tournament: Tournament) -> Ledger {
-  tested claim same as plain.play
+// Some tiles in a row, and what they came to. Its ledger has candy for every seat.
+type Part { start: Cursor, tile_count: Size, ledger: Ledger }
 
-  size = tournament.goblins.size
-  windows = choice_windows(tournament)
-  var total = parallel.fold(
-    size.ceil_div(tile_strips),
-    parts,
-    Ledger { candy: List.filled(size + guest_span, 0) },
-    (edit ledger, band) => {
-      var dice = Dice.new(), board = Board {}
-      first_host = band * tile_strips
-      for strip in 0..(size - first_host - 1).ceil_div(strip_size) {
-        play_tile(tournament, windows, first_host, strip, edit dice, edit board, edit ledger)
-      }
-    },
-    (edit ledger, take part) => {
-      for goblin, earned in part.candy { ledger.candy[goblin] += earned }
-      ledger.shares += part.shares
-    },
-  )
+// What stays the same in all of a village's tournaments.
+pub type Arena { habits: List<Habits>, goblins: Size, parts: List<Part> }
 
-  total.candy.truncate(size)
-  total
+pub fn Arena.new(cast: [Personality], goblins: Size) -> Arena {
+  var parts = List<Part>(), start = Cursor { goblins }, tiles_left = tiles.count(goblins)
+  for parts_left in reverse 1..=min(most_parts, tiles_left) {
+    tile_count = tiles_left.ceil_div(parts_left)
+    ledger = Ledger { candy: List.filled(tiles.seat_count(goblins), 0) }
+    parts.push(Part { start, tile_count, ledger })
+    start.skip(tile_count)
+    tiles_left -= tile_count
+  }
+
+  Arena { habits: playbook.habits_of(cast), goblins, parts }
 }
 
-// Returns a list for each memory, in which bit j of item g is the choice of goblin g + j. So any
-// strip's guests are one word, and a tile's are 16 words in a row. The lists have room for a tile
-// that overhangs the end of the village.
-fn choice_windows(tournament: Tournament) -> List<List<u32>> {
-  possible_memories().map(memory => {
-    cheats = tournament.cast.map(personality => u32(personality.choose(memory) == :cheat))
-    var windows = List.filled(tournament.goblins.size + tile_strips, u32(0)), window: u32 = 0
-    for goblin, kind in reverse tournament.goblins {
-      window = (window <<% 1) | cheats[kind]
-      windows[goblin] = window
-    }
+// The tournament has to have the cast that the arena was made for.
+pub fn Arena.play(edit self, tournament: Tournament) -> Ledger {
+  require tournament.goblins.size == @goblins, tournament.cast.size == @habits.size
 
-    windows
+  book = Playbook.new(@habits, tournament.goblins)
+  @parts.parallel_each((_, edit part) => {
+    var scratch = Box.of(Scratch {})
+    part.play(tournament, book, edit scratch.tile, edit scratch.dice, edit scratch.board)
   })
+
+  @add_up()
 }
 
-simd fn play_tile(
+// This is boxed because a new thread's stack is slow to grow by so much.
+type Scratch { board: Board = Board {}, tile: Tile = Tile {}, dice: Dice = Dice.new() }
+
+simd fn Arena.add_up(self) -> Ledger {
+  var candy = List.filled(@goblins, 0), shares = 0
+  for part in @parts {
+    earned = part.ledger.candy[empty_seats..empty_seats + @goblins]
+    for goblin in 0..@goblins { candy[goblin] += earned[goblin] }
+    shares += part.ledger.shares
+  }
+
+  Ledger { candy, shares }
+}
+
+// What a tile's lanes need to know about their matches.
+type Tile {
+  playing: Lanes = no_lanes,
+  keys: Keys = Keys { low: no_lanes, high: no_lanes },
+  hosts: Choices = [no_lanes; memory_count],
+  guests: Choices = [no_lanes; memory_count],
+}
+
+simd fn Part.play(
+  edit self,
   tournament: Tournament,
-  windows: [List<u32>],
-  first_host: Size,
-  strip: Size,
+  book: Playbook,
+  edit tile: Tile,
   edit dice: Dice,
   edit board: Board,
-  edit ledger: Ledger,
 ) {
-  first_guest = first_host + 1 + strip * strip_size
-  var host_choices = [no_lanes; memory_count], guest_choices = [no_lanes; memory_count]
-  for memory in 0..memory_count {
-    hosts = windows[memory][first_host..first_host + tile_strips]
-    guests = windows[memory][first_guest..first_guest + tile_strips]
-    for k in 0..tile_strips { host_choices[memory][k] = 0 -% (hosts[k] & 1) }
-    for k in 0..tile_strips { guest_choices[memory][k] = guests[k] }
+  @ledger.candy.fill(0)
+  size = tournament.goblins.size
+  var shares = 0, cursor = copy @start
+  for _ in 0..@tile_count {
+    tile.playing = no_lanes
+    cursor.each_band(band => tile.add(band, band.playing(size), book, tournament.luck))
+
+    var memories = Memories {}
+    for start in 0..tournament.rounds by stretch_rounds {
+      rounds = min(stretch_rounds, tournament.rounds - start)
+      dice.roll(tile.keys, tile.playing, tournament.luck.chance, start, rounds, edit board)
+      moves.play_stretch(tile.hosts, tile.guests, start == 0, rounds, edit memories, edit board)
+      cursor.each_band(band => {
+        shares += tally.pay(edit board, rounds, band, band.playing(size), edit @ledger.candy)
+      })
+    }
+
+    cursor.skip(1)
   }
 
-  keys = Keys {
-    low: lanes_of(k => low_half(tournament.luck.strip_key(first_host + k, strip))),
-    high: lanes_of(k => high_half(tournament.luck.strip_key(first_host + k, strip))),
+  @ledger.shares = shares
+}
+
+inline fn Tile.add(edit self, band: Band, playing: Lanes, book: Playbook, luck: Luck) {
+  @playing = lanes_of(k => @playing[k] | playing[k])
+
+  var keys = [u64(0); lanes.tile_strips]
+  for k in 0..lanes.tile_strips {
+    keys[k] = luck.strip_key(max(band.first_host + k - empty_seats, 0), band.strip)
   }
 
-  playing = lanes_of(k => {
-    guests = (tournament.goblins.size - first_guest - k).clamp(0, strip_size)
-    u32((1 << guests) - 1)
+  @keys.low = lanes_of(k => if playing[k] == 0 { @keys.low[k] } else { low_half(keys[k]) })
+  @keys.high = lanes_of(k => if playing[k] == 0 { @keys.high[k] } else { high_half(keys[k]) })
+
+  book.look_up(band.first_host, (memory, choices) => {
+    @hosts[memory] = select(playing, @hosts[memory], lanes_of(k => 0 -% (choices[k] & 1)))
   })
 
-  var memories = Memories {}
-  for start in 0..tournament.rounds by stretch_rounds {
-    rounds = min(stretch_rounds, tournament.rounds - start)
-    dice.roll(keys, playing, tournament.luck.chance, start, rounds, edit board)
-    moves.play_stretch(host_choices, guest_choices, start == 0, rounds, edit memories, edit board)
-    ledger.shares += tally.pay(
-      edit board,
-      rounds,
-      playing,
-      first_host,
-      first_guest,
-      edit ledger.candy,
-    )
-  }
+  book.look_up(band.first_guest(), (memory, choices) => {
+    @guests[memory] = select(playing, @guests[memory], choices)
+  })
 }

@@ -2,7 +2,7 @@ import random
 import ./accidents { Luck, chance_of }
 import ./candy { Move }
 import ./cast
-import ./personality { Clue, Memory, Personality, Rule }
+import ./personality { Clue, Memory, Personality, Rule, possible_memories }
 
 // The clues that describe all that a goblin remembers.
 fn clues_of(memory: Memory) -> List<Clue> {
@@ -31,6 +31,17 @@ fn random_personality(edit rng: random.Rng) -> Personality {
   Personality { name: "Random", rules, otherwise: :share }
 }
 
+// Plays in an arena that has been used before, by other goblins with other luck.
+fn play(tournament: Tournament) -> Ledger {
+  tested claim same as plain.play
+
+  var arena = Arena.new(tournament.cast, tournament.goblins.size)
+  others = tournament.goblins.reversed()
+  luck = Luck { seed: 0, generation: 0, chance: 0 }
+  _ = arena.play(Tournament { ..tournament, goblins: others, rounds: 1, luck })
+  arena.play(tournament)
+}
+
 fn expect_agreement(size: Size, rounds: Size, luck: Luck) {
   var rng = random.new(luck.seed), personalities = cast.starters()
   for _ in 0..8 { personalities.push(random_personality(edit rng)) }
@@ -54,8 +65,8 @@ test "villages that end at each edge of a tile" {
   expect_agreement(size, 4, Luck { seed: u64(size), generation: 2, chance: chance_of(10.0) })
 }
 
-test "a village with more bands than there are parts" {
-  expect_agreement(parts * tile_strips + 20, 1, Luck { seed: 5, generation: 0, chance: 1 << 30 })
+test "a village with more tiles than there are parts" {
+  expect_agreement(276, 1, Luck { seed: 5, generation: 0, chance: 1 << 30 })
 }
 
 test "matches that end at each edge of a stretch" {

@@ -3,6 +3,7 @@ import ./accidents { strip_size }
 import ./board { Board, stretch_rounds }
 import ./candy { payoff }
 import ./lanes { Lanes, in_both, lanes_of, no_lanes, select, tile_strips }
+import ./tiles { Band }
 
 // Rounds are counted this many at a time, so that most carries don't have far to go.
 const group_rounds = 8
@@ -107,21 +108,16 @@ inline fn Outcome.shares(self) -> Lanes {
   lanes_of(k => @rounds[k] +% @rounds[k] -% @mine[k] -% @theirs[k])
 }
 
-// The guests of 16 hosts in a row are within this many places.
-pub const guest_span = tile_strips + strip_size
-
-// Pays for the matches in `playing`, and returns how many of their moves were shares. Strip k has
-// the host `first_host + k`, and its guests begin at `first_guest + k`.
+// Pays a band's seats for the matches in `playing`, and returns how many of their moves were
+// shares. It clears some of the board's rounds that weren't played.
 pub inline fn pay(
   edit board: Board,
   rounds: Size,
+  band: Band,
   playing: Lanes,
-  first_host: Size,
-  first_guest: Size,
   edit candy: [Int],
 ) -> Int {
   require rounds <= stretch_rounds
-  require first_host + tile_strips <= candy.size, first_guest + guest_span <= candy.size
 
   groups = rounds.ceil_div(group_rounds)
   for unplayed in rounds..groups * group_rounds {
@@ -153,7 +149,8 @@ pub inline fn pay(
   }
 
   hosts = Outcome { ..total, mine: total.theirs, theirs: total.mine }.earnings()
-  award(edit candy, first_host, lanes_of(k => first_of(hosts[k]) + second_of(hosts[k])))
+  first_guest = band.first_guest()
+  award(edit candy, band.first_host, lanes_of(k => first_of(hosts[k]) + second_of(hosts[k])))
   award(edit candy, first_guest, lanes_of(k => first_of(near[k])))
   award(edit candy, first_guest + half_strip, lanes_of(k => first_of(far[k]) + second_of(near[k])))
   award(edit candy, first_guest + strip_size, lanes_of(k => second_of(far[k])))

@@ -9,15 +9,16 @@ test "the most candy that a tile can earn doesn't spill between the numbers in a
     board.set(round, :guest, if guest == :cheat { everywhere } else { no_lanes })
   }
 
-  var candy = List.filled(70, 0), expected = List.filled(70, 0), expected_shares = 0
+  var candy = List.filled(90, 0), expected = List.filled(90, 0), expected_shares = 0
   for strip in 0..tile_strips {
     for place in 0..strip_size {
       expected[2 + strip] += stretch_rounds * payoff(host, guest)
-      expected[20 + strip + place] += stretch_rounds * payoff(guest, host)
+      expected[35 + strip + place] += stretch_rounds * payoff(guest, host)
       expected_shares += stretch_rounds * (Int(host == :share) + Int(guest == :share))
     }
   }
 
-  expect pay(edit board, stretch_rounds, everywhere, 2, 20, edit candy) == expected_shares
+  band = Band { strip: 1, first_host: 2 }
+  expect pay(edit board, stretch_rounds, band, everywhere, edit candy) == expected_shares
   expect candy == expected
 }

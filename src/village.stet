@@ -1,7 +1,7 @@
 // A village over its generations. Nothing is stored between runs, since any generation can be
 // reached again from the setup.
 import ./accidents { Chance, Luck }
-import ./fast
+import ./fast { Arena }
 import ./personality { Personality }
 import ./plain { Ledger, Tournament }
 import ./succession { Turnover }
@@ -31,29 +31,31 @@ pub fn Setup.ranking(self, generation: Generation) -> List<Size> {
   succession.rank(generation.ledger.candy, @seed, generation.number)
 }
 
-fn Setup.play(self, number: Size, take goblins: List<Size>) -> Generation uses nothing {
+fn Setup.play(self, edit arena: Arena, number: Size, take goblins: List<Size>) -> Generation
+    uses nothing {
   tournament = @tournament(number, goblins)
   ledger = match @engine {
-    :fast => fast.play(tournament)
+    :fast => arena.play(tournament)
     :plain => plain.play(tournament)
   }
 
   Generation { number, goblins, ledger }
 }
 
-fn Setup.after(self, parents: Generation) -> Generation uses nothing {
+fn Setup.after(self, edit arena: Arena, parents: Generation) -> Generation uses nothing {
   goblins = succession.pass_on(parents.goblins, parents.ledger.candy, @ranking(parents), @turnover)
-  @play(parents.number + 1, goblins)
+  @play(edit arena, parents.number + 1, goblins)
 }
 
 // Plays up to the generation with this number and returns it, showing each one to `visit`.
 fn Setup.play_through(self, last: Int, visit: fn(Generation)) -> Generation {
   require last >= 1
 
-  var generation = @play(1, @founders)
+  var arena = Arena.new(@cast, @founders.size)
+  var generation = @play(edit arena, 1, @founders)
   visit(generation)
   while generation.number < last {
-    generation = @after(generation)
+    generation = @after(edit arena, generation)
     visit(generation)
   }
 
