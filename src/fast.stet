@@ -12,9 +12,29 @@ import ./playbook { Habits, Playbook }
 import ./tally
 import ./tiles { Band, Cursor, empty_seats }
 
+pub type Cores = Int where it >= 1
+
 // The cores take a part of the tournament at a time. More parts share the work more evenly, but
-// each has its own candy to add up afterward.
-const most_parts = 16
+// each has to be handed over and added up, which takes about as long as playing a tile.
+fn part_count(tile_count: Size, rounds: Size, cores: Cores) -> Size {
+  work = tile_count * (rounds + setup_rounds)
+  busy_cores = (work / least_for_a_core).clamp(1, cores)
+  parts_each =
+    (work / busy_cores / least_for_an_extra_part).clamp(1, enough_parts.ceil_div(busy_cores))
+  min(busy_cores * parts_each, tile_count)
+}
+
+// Work is measured in a tile's rounds. Setting a tile up and paying for it count as some more.
+const setup_rounds = 10
+const least_for_a_core = 250
+const least_for_an_extra_part = 2500
+const enough_parts = 16
+
+// Starts the threads that such a village will use, so that they get ready while other work is done.
+pub fn wake_cores(goblins: Size, rounds: Size, cores: Cores) {
+  var woken = List.filled(part_count(tiles.count(goblins), rounds, cores), false)
+  woken.parallel_each((_, edit is_awake) => { is_awake = true })
+}
 
 // Some tiles in a row, and what they came to. Its ledger has candy for every seat.
 type Part { start: Cursor, tile_count: Size, ledger: Ledger }
@@ -22,9 +42,9 @@ type Part { start: Cursor, tile_count: Size, ledger: Ledger }
 // What stays the same in all of a village's tournaments.
 pub type Arena { habits: List<Habits>, goblins: Size, parts: List<Part> }
 
-pub fn Arena.new(cast: [Personality], goblins: Size) -> Arena {
+pub fn Arena.new(cast: [Personality], goblins: Size, rounds: Size, cores: Cores) -> Arena {
   var parts = List<Part>(), start = Cursor { goblins }, tiles_left = tiles.count(goblins)
-  for parts_left in reverse 1..=min(most_parts, tiles_left) {
+  for parts_left in reverse 1..=part_count(tiles_left, rounds, cores) {
     tile_count = tiles_left.ceil_div(parts_left)
     ledger = Ledger { candy: List.filled(tiles.seat_count(goblins), 0) }
     parts.push(Part { start, tile_count, ledger })

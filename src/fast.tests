@@ -32,22 +32,23 @@ fn random_personality(edit rng: random.Rng) -> Personality {
 }
 
 // Plays in an arena that has been used before, by other goblins with other luck.
-fn play(tournament: Tournament) -> Ledger {
+fn play(tournament: Tournament, cores: Cores) -> Ledger {
   tested claim same as plain.play
 
-  var arena = Arena.new(tournament.cast, tournament.goblins.size)
+  // It's planned for long matches, so that even a small village is split among the cores.
+  var arena = Arena.new(tournament.cast, tournament.goblins.size, least_for_a_core, cores)
   others = tournament.goblins.reversed()
   luck = Luck { seed: 0, generation: 0, chance: 0 }
   _ = arena.play(Tournament { ..tournament, goblins: others, rounds: 1, luck })
   arena.play(tournament)
 }
 
-fn expect_agreement(size: Size, rounds: Size, luck: Luck) {
+fn expect_agreement(size: Size, rounds: Size, luck: Luck, cores: Cores = 3) {
   var rng = random.new(luck.seed), personalities = cast.starters()
   for _ in 0..8 { personalities.push(random_personality(edit rng)) }
   goblins: List<Size> = List.filled_by(size, _ => rng.below(personalities.size))
   tournament = Tournament { cast: personalities, goblins, rounds, luck }
-  expect play(tournament) == plain.play(tournament)
+  expect play(tournament, cores) == plain.play(tournament)
 }
 
 type Few = Int where 0 <= it <= 20
@@ -66,7 +67,7 @@ test "villages that end at each edge of a tile" {
 }
 
 test "a village with more tiles than there are parts" {
-  expect_agreement(276, 1, Luck { seed: 5, generation: 0, chance: 1 << 30 })
+  expect_agreement(276, 1, Luck { seed: 5, generation: 0, chance: 1 << 30 }, 16)
 }
 
 test "matches that end at each edge of a stretch" {
@@ -90,4 +91,8 @@ test "a roll that's tied to its last digit" {
 
 test "matches that end at each round of a group that's counted together" {
   expect_agreement(5, each(0..=17), Luck { seed: 6, generation: 1, chance: chance_of(20.0) })
+}
+
+test "a tiny village has one part, a lesson has one for each core, and a large village has more" {
+  expect [20, 200, 3000].map(goblins => part_count(tiles.count(goblins), 100, 4)) == [1, 4, 16]
 }

@@ -1,5 +1,6 @@
 // The command line. Only this module reads files or prints.
 import cli
+import cores
 import io
 import system
 import terminal
@@ -7,6 +8,7 @@ import ./accidents
 import ./candy
 import ./cast
 import ./chart
+import ./fast
 import ./founders
 import ./personality { Personality }
 import ./replay
@@ -83,6 +85,9 @@ fn read_cast(files: [cli.File]) -> List<Personality> {
 }
 
 fn Options.setup(self, files: [cli.File]) -> Setup {
+  core_count = if @plain { 1 } else { cores.count() }
+  fast.wake_cores(@goblins, @rounds, core_count)
+
   personalities = read_cast(files)
   first_goblins = founders.deal(personalities, @goblins, @start) catch refusal {
     fail Refused { message: refusal.advice() }
@@ -96,6 +101,7 @@ fn Options.setup(self, files: [cli.File]) -> Setup {
     turnover: @turnover,
     seed: @seed,
     engine: if @plain { :plain } else { :fast },
+    cores: core_count,
   }
 }
 

@@ -1,14 +1,14 @@
 // A village over its generations. Nothing is stored between runs, since any generation can be
 // reached again from the setup.
 import ./accidents { Chance, Luck }
-import ./fast { Arena }
+import ./fast { Arena, Cores }
 import ./personality { Personality }
 import ./plain { Ledger, Tournament }
 import ./succession { Turnover }
 
 pub type Engine = fast | plain
 
-// All that a history depends on. The engine only changes how long it takes.
+// All that a history depends on. The engine and the cores only change how long it takes.
 pub data Setup {
   cast: List<Personality>,
   founders: List<Size>,  // the first generation's personalities, as indexes into the cast
@@ -17,6 +17,7 @@ pub data Setup {
   turnover: Turnover,
   seed: u64,
   engine: Engine = :fast,
+  cores: Cores = 1,
 }
 
 // A generation that has played its tournament. The first is number 1.
@@ -51,7 +52,7 @@ fn Setup.after(self, edit arena: Arena, parents: Generation) -> Generation uses 
 fn Setup.play_through(self, last: Int, visit: fn(Generation)) -> Generation {
   require last >= 1
 
-  var arena = Arena.new(@cast, @founders.size)
+  var arena = Arena.new(@cast, @founders.size, @rounds, @cores)
   var generation = @play(edit arena, 1, @founders)
   visit(generation)
   while generation.number < last {

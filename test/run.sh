@@ -12,6 +12,10 @@ expect_agreement() {
 # A lesson-sized run has the same history on every machine. This checksum is that of
 # `history --plain`, which takes too long to run here in full. slow/lesson.sh does that.
 [ "$("$PROGRAM" history | cksum)" = "2547677985 10605" ]
+for cores in 1 3; do
+  [ "$(STET_CORES=$cores "$PROGRAM" history | cksum)" = "2547677985 10605" ]
+done
+
 expect_agreement history --generations 10
 
 for accidents in 0 0.01 37.5 100; do
