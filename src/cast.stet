@@ -125,7 +125,7 @@ fn parse_clue(text: Str) -> Clue? {
 
 // A rule that can never decide a move isn't what its writer meant, so it counts as a mistake.
 fn require_useful(condition: Condition, above: [Rule]) {
-  fitting = possible_memories().filter(memory => condition.fits(memory))
+  fitting = possible_memories.filter(memory => condition.fits(memory))
   if fitting.is_empty() { fail Problem.impossible_rule }
   if fitting.all(memory => above.any(rule => rule.condition.fits(memory))) {
     fail Problem.hidden_rule

@@ -56,7 +56,7 @@ test "a rule that's written out reads back the same" (first: Clue, second: Clue?
   if second is some(clue) { clues.push(clue) }
   rule = Rule { condition: :all_of(clues), move }
   text = "goblin A\n{condition_text(rule.condition)}: {move}\notherwise: share"
-  if possible_memories().any(memory => rule.condition.fits(memory)) {
+  if possible_memories.any(memory => rule.condition.fits(memory)) {
     expect parse(text)[0].rules == [rule]
   } else {
     expect parse(text) fails Mistake { line: 2, problem: :impossible_rule }

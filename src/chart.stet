@@ -17,9 +17,7 @@ table Color | code: Int {
   cyan      | 36
 }
 
-fn paint(text: Str, color: Color, has_color: Bool) -> Text {
-  if has_color { "\u{1b}[{color.code}m{text}\u{1b}[0m" } else { text }
-}
+fn paint(text: Str, color: Color) -> Text { "\u{1b}[{color.code}m{text}\u{1b}[0m" }
 
 // Returns a value for each column: the average of its generations. If there are fewer generations
 // than columns, each is repeated.
@@ -48,7 +46,7 @@ fn bars(
   var text = ""
   for percent in percents {
     block = blocks[(eighths(percent, lines) - line * 8).clamp(0, 8)]
-    text.add(paint(block, color_of(percent), has_color))
+    if has_color { text.add(paint(block, color_of(percent))) } else { text.add(block) }
   }
 
   text

@@ -12,14 +12,14 @@ import ./lanes { Lanes, lanes_of, load, no_lanes, store, tile_strips }
 const first_digits = 9
 
 // Some tie usually outlasts this many, so until then it isn't worth looking for an early end.
-const unchecked_digits = 16
+const unchecked_digits = 17
 
 // A *batch* is as many moves as have a u64's worth of strips.
 const batch_strips = 64
 const batch_moves = batch_strips / tile_strips
 
 // Few batches have more ties than this.
-const usual_ties = 8
+const usual_ties = 7
 
 // The queue is emptied once it's longer than this, which is about what a stretch puts in it.
 const queue_limit = 256
@@ -130,7 +130,7 @@ inline fn compare<n>(edit rolls: [Rolls; n], salts: Keys, chance: Chance, digit:
     for row in 0..n {
       rolled = rolls[row].keys.digits(salts)
       still_tied = lanes_of(k => rolls[row].tied[k] & rolled[k])
-      rolls[row].below = lanes_of(k => rolls[row].below[k] | (rolls[row].tied[k] ^ still_tied[k]))
+      rolls[row].below = lanes_of(k => rolls[row].below[k] | (rolls[row].tied[k] & ~still_tied[k]))
       rolls[row].tied = still_tied
     }
   } else {

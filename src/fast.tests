@@ -24,7 +24,7 @@ fn clues_of(memory: Memory) -> List<Clue> {
 // up unnoticed.
 fn random_personality(edit rng: random.Rng) -> Personality {
   var rules = List<Rule>()
-  for memory in reverse possible_memories() {
+  for memory in reverse possible_memories {
     rules.push(Rule { condition: :all_of(clues_of(memory)), move: Move.all[rng.below(2)] })
   }
 

@@ -14,9 +14,11 @@ pub fn Memory.mirrored(self) -> Memory {
   }
 }
 
-// Returns the 21 memories that a goblin can have: 1 in the first round, 4 in the second, and 16
-// from then on.
-pub fn possible_memories() -> List<Memory> {
+// The 21 memories that a goblin can have: 1 in the first round, 4 in the second, and 16 from then
+// on.
+pub const possible_memories: List<Memory> = list_memories()
+
+fn list_memories() -> List<Memory> {
   swaps = Move.all.flat_map(mine => Move.all.map(theirs => Swap { mine, theirs }))
   first: List<Memory> = [Memory {}]
   second = swaps.map(swap => Memory {}.after(swap))

@@ -33,6 +33,6 @@ test "the first rule that fits decides" {
 }
 
 test "every memory is among the possible ones" (swaps: List<(Move, Move)>) {
-  expect possible_memories().size == 21
-  expect possible_memories().has(remembering(swaps))
+  expect possible_memories.size == 21
+  expect possible_memories.has(remembering(swaps))
 }

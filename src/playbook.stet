@@ -9,10 +9,12 @@ import ./tiles { empty_seats, seat_count }
 pub type Habits = u32
 
 pub fn habits_of(cast: [Personality]) -> List<Habits> {
-  memories = possible_memories()
   cast.map(personality => {
     var habits: Habits = 0
-    for at, memory in memories { habits |= u32(personality.choose(memory) == :cheat) << at }
+    for at, memory in possible_memories {
+      habits |= u32(personality.choose(memory) == :cheat) << at
+    }
+
     habits
   })
 }
