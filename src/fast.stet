@@ -19,8 +19,7 @@ pub type Cores = Int where it >= 1
 fn part_count(tile_count: Size, rounds: Size, cores: Cores) -> Size {
   work = tile_count * (rounds + setup_rounds)
   busy_cores = (work / least_for_a_core).clamp(1, cores)
-  parts_each =
-    (work / busy_cores / least_for_an_extra_part).clamp(1, enough_parts.ceil_div(busy_cores))
+  parts_each = (work / busy_cores / least_for_an_extra_part).clamp(1, most_parts_for_a_core)
   min(busy_cores * parts_each, tile_count)
 }
 
@@ -28,7 +27,7 @@ fn part_count(tile_count: Size, rounds: Size, cores: Cores) -> Size {
 const setup_rounds = 10
 const least_for_a_core = 250
 const least_for_an_extra_part = 2500
-const enough_parts = 16
+const most_parts_for_a_core = 2
 
 // Starts the threads that such a village will use, so that they get ready while other work is done.
 pub fn wake_cores(goblins: Size, rounds: Size, cores: Cores) {
@@ -37,7 +36,7 @@ pub fn wake_cores(goblins: Size, rounds: Size, cores: Cores) {
 }
 
 // Some tiles in a row, and what they came to. Its ledger has candy for every seat.
-type Part { start: Cursor, tile_count: Size, ledger: Ledger }
+type Part { start: Cursor, tile_count: Size, ledger: Ledger, scratch: Box<Scratch>? = none }
 
 // What stays the same in all of a village's tournaments.
 pub type Arena { habits: List<Habits>, goblins: Size, parts: List<Part> }
@@ -61,14 +60,15 @@ pub fn Arena.play(edit self, tournament: Tournament) -> Ledger {
 
   book = Playbook.new(@habits, tournament.goblins)
   @parts.parallel_each((_, edit part) => {
-    var scratch = Box.of(Scratch {})
+    // The scratch space is made here, so that it starts in the cache of the core that uses it.
+    var scratch = part.scratch.take() else Box.of(Scratch {})
     part.play(tournament, book, edit scratch.tile, edit scratch.dice, edit scratch.board)
+    part.scratch = scratch
   })
 
   @add_up()
 }
 
-// This is boxed because a new thread's stack is slow to grow by so much.
 type Scratch { board: Board = Board {}, tile: Tile = Tile {}, dice: Dice = Dice.new() }
 
 simd fn Arena.add_up(self) -> Ledger {

@@ -94,5 +94,5 @@ test "matches that end at each round of a group that's counted together" {
 }
 
 test "a tiny village has one part, a lesson has one for each core, and a large village has more" {
-  expect [20, 200, 3000].map(goblins => part_count(tiles.count(goblins), 100, 4)) == [1, 4, 16]
+  expect [20, 200, 3000].map(goblins => part_count(tiles.count(goblins), 100, 4)) == [1, 4, 8]
 }
