@@ -4,7 +4,7 @@
 import ./accidents { Luck, high_half, low_half }
 import ./board { Board, stretch_rounds }
 import ./dice { Dice, Keys }
-import ./lanes { Lanes, lanes_of, no_lanes, select }
+import ./lanes { Lanes, lanes_of, no_lanes, select, tile_strips }
 import ./moves { Choices, Memories, memory_count }
 import ./personality { Personality }
 import ./plain { Ledger, Tournament }
@@ -13,6 +13,14 @@ import ./tally
 import ./tiles { Band, Cursor, empty_seats }
 
 pub type Cores = Int where it >= 1
+
+// Plays a single tournament. A village does the same, but keeps its arena for the next.
+pub fn play(tournament: Tournament, cores: Cores) -> Ledger {
+  tested claim same as plain.play
+
+  var arena = Arena.new(tournament.cast, tournament.goblins.size, tournament.rounds, cores)
+  arena.play(tournament)
+}
 
 // The cores take a part of the tournament at a time. More parts share the work more evenly, but
 // each has to be handed over and added up, which takes about as long as playing a tile.
@@ -124,8 +132,9 @@ simd fn Part.play(
 inline fn Tile.add(edit self, band: Band, playing: Lanes, book: Playbook, luck: Luck) {
   @playing = lanes_of(k => @playing[k] | playing[k])
 
-  var keys = [u64(0); lanes.tile_strips]
-  for k in 0..lanes.tile_strips {
+  // An empty seat gets the first host's key, which it doesn't use.
+  var keys = [u64(0); tile_strips]
+  for k in 0..tile_strips {
     keys[k] = luck.strip_key(max(band.first_host + k - empty_seats, 0), band.strip)
   }
 

@@ -31,24 +31,21 @@ fn random_personality(edit rng: random.Rng) -> Personality {
   Personality { name: "Random", rules, otherwise: :share }
 }
 
-// Plays in an arena that has been used before, by other goblins with other luck.
-fn play(tournament: Tournament, cores: Cores) -> Ledger {
-  tested claim same as plain.play
-
-  // It's planned for long matches, so that even a small village is split among the cores.
-  var arena = Arena.new(tournament.cast, tournament.goblins.size, least_for_a_core, cores)
-  others = tournament.goblins.reversed()
-  luck = Luck { seed: 0, generation: 0, chance: 0 }
-  _ = arena.play(Tournament { ..tournament, goblins: others, rounds: 1, luck })
-  arena.play(tournament)
-}
-
 fn expect_agreement(size: Size, rounds: Size, luck: Luck, cores: Cores = 3) {
   var rng = random.new(luck.seed), personalities = cast.starters()
   for _ in 0..8 { personalities.push(random_personality(edit rng)) }
   goblins: List<Size> = List.filled_by(size, _ => rng.below(personalities.size))
   tournament = Tournament { cast: personalities, goblins, rounds, luck }
-  expect play(tournament, cores) == plain.play(tournament)
+  expected = plain.play(tournament)
+  expect play(tournament, cores) == expected
+
+  // This arena is planned for long matches, so that even a small village is split among the cores.
+  // Other goblins use it first, with other luck.
+  var arena = Arena.new(personalities, size, least_for_a_core, cores)
+  others = goblins.reversed()
+  other_luck = Luck { seed: 0, generation: 0, chance: 1 << 31 }
+  _ = arena.play(Tournament { ..tournament, goblins: others, rounds: 9, luck: other_luck })
+  expect arena.play(tournament) == expected
 }
 
 type Few = Int where 0 <= it <= 20

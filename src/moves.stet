@@ -1,6 +1,5 @@
 // Plays a tile's rounds, where 1 means "cheat". A personality becomes 21 bits, one for each memory
 // that it could have, and the lanes' remembered moves are the masks that select among them.
-import hint
 import ./board { Board, stretch_rounds }
 import ./lanes { Lanes, in_both, lanes_of, no_lanes, select, tile_strips }
 
@@ -26,7 +25,6 @@ pub simd fn play_stretch(
 ) {
   require rounds <= stretch_rounds
 
-  hint.no_inline()
   var even = memories.before_last, odd = memories.last
   if is_first {
     even = carry_out(Moves { host: hosts[0], guest: guests[0] }, 0, edit board)
