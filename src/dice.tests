@@ -38,9 +38,10 @@ test "dice that are rolled again and again give the plain version's accidents" {
   }
 }
 
-// When the strips are all alike, their ties come 16 at a time.
+// When the strips are all alike, their ties come 16 at a time. Seed 15 just fills the queue, and
+// with 17, 25 and 31 among others it has to be emptied before the stretch ends.
 test "ties that come in bursts, and fill the queue" {
   var dice = Dice.new()
-  luck = Luck { seed: u64(each(0..12)), generation: 1, chance: chance_of(20.0) }
+  luck = Luck { seed: u64(each(0..32)), generation: 1, chance: chance_of(20.0) }
   expect_plain_accidents(edit dice, luck, 1, 0, stretch_rounds)
 }

@@ -22,6 +22,9 @@ for accidents in 0 0.01 37.5 100; do
   expect_agreement history --goblins 83 --rounds 300 --generations 4 --accidents $accidents --seed 9
 done
 
+# So has a large village, which gives each core several parts. This is `--plain`'s checksum too.
+[ "$("$PROGRAM" standings 2 --goblins 3000 | cksum)" = "3741311705 91202" ]
+
 # The replays of a goblin's matches add up to what the vectors counted, in a large village too.
 "$PROGRAM" matches 3 2500 --goblins 5000 > matches
 tail -n 1 matches | grep -qE '^These add up to ([0-9]+), and the village counted \1\.$'
