@@ -75,8 +75,18 @@ Give these the same files, in the same order, and the same options as the run th
 ## Speed
 
 src/fast.stet plays 512 matches at once, one in each bit of a vector, on all cores. A lesson (200
-goblins, 100 rounds, 100 generations) is 199 million rounds. On a four-core Xeon with AVX-512 it
-takes about 0.05 s, and with `--plain` about 11 s. One core with only AVX2 takes about 0.15 s.
+goblins, 100 rounds, 100 generations) is 199 million rounds, which take about 11 s with `--plain`.
+`bench/lessons.sh tmp/goblins` times the starters and 30 students' goblins. On four cores of an AMD
+EPYC:
+
+| Load                         | AVX-512 | Only AVX2 | Memory |
+|------------------------------|---------|-----------|--------|
+| 300 lessons, one at a time   | 2.1 s   | 4.2 s     | 2.7 MB |
+| A lesson with 3,000 goblins  | 0.6 s   | 1.7 s     | 3.3 MB |
+
+Two thirds of the playing is rolling the accidents, in src/dice.stet. The compiler decides which
+functions get a version for AVX-512, and a small edit can change its mind. So after one, see that
+`stet build -v` still lists `Dice.roll`, `play_stretch` and `Part.play`.
 
 ## What's proved, and what's only tested
 
@@ -92,7 +102,8 @@ Proved:
 
 Only tested:
 - That the vector version gives exactly the plain one's candy and trust. It's compared on random
-  personalities, at the edges of its tiles, and on whole lessons by slow/lesson.sh.
+  personalities, at the edges of its tiles, for different numbers of cores, and on whole lessons by
+  slow/lesson.sh.
 - That every pair meets once, that matches add up to the right totals, and exactly who copies whom.
   These are compared with a separate model of the whole village.
 - Reading personality files, what each clue means, and dealing the first generation.
