@@ -99,11 +99,32 @@ fn parse_rule(code: Str, above: [Rule]) -> (Condition?, Move) {
   (condition, move)
 }
 
+// How each clue is written, in lower case and with single spaces.
+spec fn wording(clue: Clue) -> [u8] {
+  subject = match clue.who {
+    :me => "i"
+    :them => "they"
+  }
+
+  verb = match clue.move {
+    :share => "shared"
+    :cheat => "cheated"
+  }
+
+  match clue.when {
+    :last_round => "{subject} {verb}"
+    :two_rounds_ago => "{subject} {verb} two rounds ago"
+    :twice => "{subject} {verb} twice"
+  }
+}
+
 fn parse_clues(words: [Str]) -> List<Clue> {
   words.join(" ").split_text(" and ").map(clue => parse_clue(clue) else fail Problem.bad_clue)
 }
 
 fn parse_clue(text: Str) -> Clue? {
+  claim every clue: Clue { (result == clue) == (text == wording(clue)) }
+
   (subject, rest) = text.cut(' ')
   (verb, ending) = (try rest).cut(' ')
   who: Who = match subject {

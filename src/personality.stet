@@ -6,6 +6,11 @@ pub data Memory { last: Swap? = none, before_last: Swap? = none }
 
 pub fn Memory.after(self, swap: Swap) -> Memory { Memory { last: swap, before_last: @last } }
 
+// What a goblin remembers once these rounds have been played.
+pub spec fn remembered(swaps: [Swap]) -> Memory {
+  Memory { last: swaps.get(swaps.size - 1), before_last: swaps.get(swaps.size - 2) }
+}
+
 // Returns what the other goblin remembers.
 pub fn Memory.mirrored(self) -> Memory {
   Memory {
@@ -31,8 +36,26 @@ pub type When = last_round | two_rounds_ago | twice
 // Something that a rule asks about, such as "they cheated twice".
 pub data Clue { who: Who, move: Move, when: When }
 
-// A clue about a round that hasn't been played is false.
+// What a clue says about all the rounds so far. One about a round that hasn't been played is false.
+spec fn Clue.is_true_of(self, swaps: [Swap]) -> Bool {
+  moves = match @who {
+    :me => swaps.map(swap => swap.mine)
+    :them => swaps.map(swap => swap.theirs)
+  }
+
+  played = moves.size
+  match @when {
+    :last_round => played >= 1 and moves[played - 1] == @move
+    :two_rounds_ago => played >= 2 and moves[played - 2] == @move
+    :twice => played >= 2 and moves[played - 2] == @move and moves[played - 1] == @move
+  }
+}
+
 fn Clue.fits(self, memory: Memory) -> Bool {
+  claim every swaps: List<Swap> {
+    if memory == remembered(swaps) { result == @is_true_of(swaps) }
+  }
+
   match @when {
     :last_round => @fits_round(memory.last)
     :two_rounds_ago => @fits_round(memory.before_last)
@@ -48,6 +71,15 @@ fn Clue.fits_round(self, round: Swap?) -> Bool {
 pub type Condition = at_first | all_of(List<Clue>)
 
 pub fn Condition.fits(self, memory: Memory) -> Bool {
+  claim every swaps: List<Swap> {
+    if memory == remembered(swaps) {
+      result == match self {
+        :at_first => swaps.size == 0
+        :all_of(clues) => every clue in clues { clue.is_true_of(swaps) }
+      }
+    }
+  }
+
   match self {
     :at_first => memory.last is none
     :all_of(clues) => clues.all(clue => clue.fits(memory))
