@@ -14,25 +14,132 @@ pub fn Refusal.advice(self) -> Text {
   }
 }
 
+// Returns the place in the cast of the personality that has this name.
+fn kind_named(cast: [Personality], name: Str) -> Size? {
+  cast.find_where(other => unicode.name_key(other.name) == unicode.name_key(name))
+}
+
+spec fn is_wished(cast: [Personality], wishes: [(Text, Size)], kind: Int) -> Bool {
+  any wish in wishes { kind_named(cast, wish.0) == kind }
+}
+
 // Returns each goblin's personality, in the cast's order. Those named in `wishes` get that many
 // goblins, and the others share the rest evenly, with any left over going to the earliest.
 pub fn deal(cast: [Personality], size: Size, wishes: [(Text, Size)]) -> List<Size> {
+  claim if succeeds { result.size == size and is_in_order(result, cast.size) }
+  claim if succeeds {
+    every wish in wishes {
+      kind_named(cast, wish.0) is some(kind) and result.count_of(kind) == wish.1
+    }
+  }
+
+  claim if succeeds {
+    every kind in 0..cast.size {
+      if not is_wished(cast, wishes, kind) {
+        result.count_of(kind) >= 1 and every earlier in 0..kind {
+          is_wished(cast, wishes, earlier)
+            or 0 <= result.count_of(earlier) - result.count_of(kind) <= 1
+        }
+      }
+    }
+  }
+
+  // It's only refused if the wishes can't be met.
+  spec left = size - wishes.sum(wish => wish.1)
+  spec others = cast.size - wishes.size
+  claim succeeds
+    == (are_distinct_kinds(cast, wishes) and others <= left and (others > 0 or left == 0))
+
+  share_out(wished_counts(cast, size, wishes), size)
+}
+
+// Whether each wish names a personality, and no two name the same one.
+spec fn are_distinct_kinds(cast: [Personality], wishes: [(Text, Size)]) -> Bool {
+  every at, wish in wishes {
+    kind_named(cast, wish.0) is not none and every earlier in 0..at {
+      kind_named(cast, wishes[earlier].0) != kind_named(cast, wish.0)
+    }
+  }
+}
+
+spec fn is_in_order(goblins: [Size], kinds: Int) -> Bool {
+  every at, kind in goblins { kind < kinds and (at == 0 or goblins[at - 1] <= kind) }
+}
+
+spec fn total_wished(wished: [Size?]) -> Int { wished.sum(wish => wish else 0) }
+spec fn unwished_count(wished: [Size?]) -> Int { wished.count(wish => wish is none) }
+
+// Returns how many goblins of each personality are asked for.
+fn wished_counts(cast: [Personality], size: Size, wishes: [(Text, Size)]) -> List<Size?> {
+  claim succeeds == (are_distinct_kinds(cast, wishes) and wishes.sum(wish => wish.1) <= size)
+  claim if succeeds { holds_wishes(result, cast, wishes) }
+
   var wished = List<Size?>.filled(cast.size, none), left = size
-  for (name, count) in wishes {
-    kind = cast.find_where(other => unicode.name_key(other.name) == unicode.name_key(name))
-      else fail Refusal.unknown(name)
+  for at, (name, count) in wishes {
+    invariant are_distinct_kinds(cast, wishes[..at]) and holds_wishes(wished, cast, wishes[..at])
+    invariant left == size - total_wished(wished)
+
+    kind = kind_named(cast, name) else fail Refusal.unknown(name)
     if wished[kind] is not none { fail Refusal.repeated(name) }
     if count > left { fail Refusal.too_many }
     wished[kind] = count
     left -= count
   }
 
-  var others = wished.count(wish => wish is none)
+  wished
+}
+
+spec fn holds_wishes(wished: [Size?], cast: [Personality], wishes: [(Text, Size)]) -> Bool {
+  wished.size == cast.size
+    and total_wished(wished) == wishes.sum(wish => wish.1)
+    and unwished_count(wished) == cast.size - wishes.size
+    and (every wish in wishes {
+      kind_named(cast, wish.0) is some(kind) and kind < wished.size and wished[kind] == wish.1
+    })
+    and every kind, count in wished { count is none or is_wished(cast, wishes, kind) }
+}
+
+fn share_out(wished: [Size?], size: Size) -> List<Size> {
+  proved require total_wished(wished) <= size
+  spec spare = size - total_wished(wished)
+  claim succeeds == (unwished_count(wished) <= spare and (unwished_count(wished) > 0 or spare == 0))
+  claim if succeeds { result.size == size and is_in_order(result, wished.size) }
+  claim if succeeds {
+    every kind, wish in wished {
+      if wish is some(count) {
+        result.count_of(kind) == count
+      } else {
+        result.count_of(kind) >= 1 and every earlier in 0..kind {
+          wished[earlier] is not none or 0 <= result.count_of(earlier) - result.count_of(kind) <= 1
+        }
+      }
+    }
+  }
+
+  var left = size - wished.sum(wish => wish else 0), others = wished.count(wish => wish is none)
   if others == 0 and left > 0 { fail Refusal.too_few }
   if others > left { fail Refusal.no_room }
 
+  spec least = if others > 0 { left / others } else { 1 }
   var goblins = List<Size>()
   for kind, wish in wished {
+    invariant others == unwished_count(wished[kind..]) and least >= 1
+    invariant goblins.size + left + total_wished(wished[kind..]) == size
+    invariant least * others <= left <= (least + 1) * others
+    invariant is_in_order(goblins, kind)
+    invariant every later in kind..wished.size { goblins.count_of(later) == 0 }
+    invariant every done in 0..kind {
+      if wished[done] is some(count) {
+        goblins.count_of(done) == count
+      } else {
+        (goblins.count_of(done) == least + 1
+            or (goblins.count_of(done) == least and left == least * others))
+          and every earlier in 0..done {
+            wished[earlier] is not none or goblins.count_of(earlier) >= goblins.count_of(done)
+          }
+      }
+    }
+
     count = wish else left.ceil_div(others)
     goblins.grow_by(count, kind)
     if wish is none { (left, others) = (left - count, others - 1) }

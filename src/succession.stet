@@ -5,11 +5,18 @@ import random
 // The percentage of the village that may copy someone.
 pub type Turnover = Int where 0 <= it <= 50, "has to be a percentage from 0 to 50"
 
+spec fn lists_each_once(ranking: [Size]) -> Bool {
+  (every goblin in 0..ranking.size {
+    any listed in ranking { listed == goblin }
+  }) and ranking.all_distinct(goblin => goblin)
+}
+
 // Returns the goblins from the richest to the poorest. Ties are settled by lot, so that it doesn't
 // help to be written first.
 pub fn rank(candy: [Int], seed: u64, generation: Size) -> List<Size> {
   claim result.size == candy.size
   claim every goblin in result { goblin < candy.size }
+  claim lists_each_once(result)
   claim every place in 1..result.size { candy[result[place - 1]] >= candy[result[place]] }
 
   var ranking: List<Size> = List.filled_by(candy.size, goblin => goblin)
@@ -19,24 +26,38 @@ pub fn rank(candy: [Int], seed: u64, generation: Size) -> List<Size> {
   ranking
 }
 
+spec fn copier_count(mentors: [Size]) -> Int {
+  range_list(0, mentors.size).count(goblin => mentors[goblin] != goblin)
+}
+
 // Returns whose personality each goblin has in the next generation, which is mostly its own.
 pub fn mentors(candy: [Int], ranking: [Size], turnover: Turnover) -> List<Size> {
   require ranking.size == candy.size, every goblin in ranking { goblin < candy.size }
+  proved require lists_each_once(ranking)
   claim result.size == candy.size
   claim every goblin, mentor in result {
     mentor < candy.size and (mentor == goblin or candy[mentor] > candy[goblin])
   }
 
-  // Each of the poorest does copy someone, if the goblin as far from the top earned more.
+  // Each of the poorest copies the goblin as far from the top, if that one earned more. Nobody else
+  // copies anyone.
   claim every place in 0..candy.size {
-    poor = ranking[candy.size - 1 - place]
-    if place * 100 < candy.size * turnover and candy[ranking[place]] > candy[poor] {
-      result[poor] != poor
-    }
+    (rich, poor) = (ranking[place], ranking[candy.size - 1 - place])
+    is_copying = place * 100 < candy.size * turnover and candy[rich] > candy[poor]
+    result[poor] == if is_copying { rich } else { poor }
   }
+
+  // No more than the turnover's share of the village, rounded up, copies anyone.
+  claim (copier_count(result) - 1) * 100 < candy.size * turnover
 
   var chosen: List<Size> = List.filled_by(candy.size, goblin => goblin)
   for place in 0..(candy.size * turnover).ceil_div(100) {
+    invariant copier_count(chosen) <= place
+    invariant every at in 0..candy.size {
+      (richer, poorer) = (ranking[at], ranking[candy.size - 1 - at])
+      chosen[poorer] == if at < place and candy[richer] > candy[poorer] { richer } else { poorer }
+    }
+
     rich = ranking[place]
     poor = ranking[ranking.size - 1 - place]
     if candy[rich] > candy[poor] { chosen[poor] = rich }
@@ -49,7 +70,12 @@ pub fn mentors(candy: [Int], ranking: [Size], turnover: Turnover) -> List<Size> 
 pub fn pass_on(goblins: [Size], candy: [Int], ranking: [Size], turnover: Turnover) -> List<Size> {
   require goblins.size == candy.size, ranking.size == candy.size
   require every goblin in ranking { goblin < candy.size }
+  proved require lists_each_once(ranking)
   claim result.size == goblins.size
+  claim every goblin, mentor in mentors(candy, ranking, turnover) {
+    result[goblin] == goblins[mentor]
+  }
+
   claim every goblin, kind in result {
     kind == goblins[goblin]
       or any other in 0..goblins.size { kind == goblins[other] and candy[other] > candy[goblin] }
