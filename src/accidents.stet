@@ -56,8 +56,43 @@ pub inline fn digit_word(low: u32, high: u32) -> u32 {
   x ^ (x >> 16)
 }
 
+// One digit of the rolls of a strip, from the halves of a move's key.
+pub spec fn rolled_digits(low: u32, high: u32, digit: Int) -> u32 {
+  require 0 <= digit < roll_digits
+
+  digit_word(low ^ low_half(digit_salt(digit)), high ^ high_half(digit_salt(digit)))
+}
+
+// Whether the roll at this place in a strip is below the chance, going by their lowest digits.
+pub spec fn is_below(low: u32, high: u32, place: Int, chance: Chance, digits: Int) -> Bool {
+  require digits <= roll_digits
+  decreases digits
+
+  if digits <= 0 { return false }
+  wanted = (chance >> (digits - 1)) & 1 == 1
+  if has_bit32(rolled_digits(low, high, digits - 1), place) != wanted { return wanted }
+  is_below(low, high, place, chance, digits - 1)
+}
+
+// Whether a move goes wrong, for the match at this place in the strip that has this key.
+pub spec fn slips(low: u32, high: u32, place: Int, chance: Chance, round: Int, side: Side) -> Bool {
+  if chance == 0 or not (0 <= round <= Size.largest()) { return false }
+  salt = move_salt(round, side)
+  chance == 1 << roll_digits
+    or is_below(low ^ low_half(salt), high ^ high_half(salt), place, chance, roll_digits)
+}
+
+pub spec fn Luck.goes_wrong(self, host: Int, guest: Int, round: Int, side: Side) -> Bool {
+  require 0 <= host < guest <= Size.largest()
+
+  distance = guest - host - 1
+  key = @strip_key(host, distance / strip_size)
+  slips(low_half(key), high_half(key), distance % strip_size, @chance, round, side)
+}
+
 // Returns whether this one move goes wrong.
 pub fn Luck.has_accident(self, pair: Pair, round: Size, side: Side) -> Bool {
+  claim result == @goes_wrong(pair.host, pair.guest, round, side)
   claim if @chance == 0 { not result }
   claim if @chance == 1 << roll_digits { result }
 
@@ -66,12 +101,22 @@ pub fn Luck.has_accident(self, pair: Pair, round: Size, side: Side) -> Bool {
 
   distance = pair.guest - pair.host - 1
   key = @strip_key(pair.host, distance / strip_size) ^ move_salt(round, side)
+  proof halves_of_xor(@strip_key(pair.host, distance / strip_size), move_salt(round, side))
   for digit in reverse 0..roll_digits {
+    invariant @goes_wrong(pair.host, pair.guest, round, side)
+      == is_below(low_half(key), high_half(key), distance % strip_size, @chance, digit)
+
     salted = key ^ digit_salt(digit)
+    proof halves_of_xor(key, digit_salt(digit))
     rolled = (digit_word(low_half(salted), high_half(salted)) >> (distance % strip_size)) & 1
     wanted = (@chance >> digit) & 1
     if Int(rolled) != wanted { return Int(rolled) < wanted }
   }
 
   false
+}
+
+proof fn halves_of_xor(a: u64, b: u64) {
+  claim low_half(a ^ b) == low_half(a) ^ low_half(b)
+  claim high_half(a ^ b) == high_half(a) ^ high_half(b)
 }

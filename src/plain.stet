@@ -2,6 +2,7 @@
 import ./accidents { Luck, Pair }
 import ./candy { Move, Swap, payoff }
 import ./personality { Memory, Personality }
+import ./rulebook { hosted_shares, is_the_ledger, match_candy, match_shares, shares_in, swap_in }
 
 // One generation's matches. Every goblin meets every other once.
 pub data Tournament {
@@ -23,11 +24,25 @@ pub fn play_match(tournament: Tournament, pair: Pair) -> List<Round> {
   require pair.guest < tournament.goblins.size
   claim result.size == tournament.rounds
   claim every at in 0..result.size { is_by_the_rules(tournament, pair, result, at) }
+  claim every at, round in result { round.made == swap_in(tournament, pair.host, pair.guest, at) }
 
   host = tournament.cast[tournament.goblins[pair.host]]
   guest = tournament.cast[tournament.goblins[pair.guest]]
   var rounds = List<Round>(), memory = Memory {}
   for at in 0..tournament.rounds {
+    invariant rounds.size == at
+    invariant if at >= 1 { memory.last == rounds[at - 1].made } else { memory.last is none }
+    invariant if at >= 2 {
+      memory.before_last == rounds[at - 2].made
+    } else {
+      memory.before_last is none
+    }
+
+    invariant every done in 0..at { is_by_the_rules(tournament, pair, rounds, done) }
+    invariant every done, round in rounds {
+      round.made == swap_in(tournament, pair.host, pair.guest, done)
+    }
+
     meant = Swap { mine: host.choose(memory), theirs: guest.choose(memory.mirrored()) }
     made = Swap {
       mine: carry_out(meant.mine, tournament.luck.has_accident(pair, at, :host)),
@@ -83,6 +98,7 @@ pub data Score { mine: Int = 0, theirs: Int = 0, shares: Int = 0 }
 pub fn score(rounds: [Round]) -> Score {
   claim result.mine == rounds.sum(round => payoff(round.made.mine, round.made.theirs))
   claim result.theirs == rounds.sum(round => payoff(round.made.theirs, round.made.mine))
+  claim result.shares == rounds.sum(round => shares_in(round.made))
 
   var total = Score {}
   for round in rounds {
@@ -97,11 +113,45 @@ pub fn score(rounds: [Round]) -> Score {
 // What a tournament came to: each goblin's candy, and how many of all the moves were shares.
 pub data Ledger { candy: List<Int>, shares: Int = 0 }
 
+fn score_match(tournament: Tournament, pair: Pair) -> Score {
+  require pair.guest < tournament.goblins.size
+  claim result.mine == match_candy(tournament, pair.host, pair.guest)
+  claim result.theirs == match_candy(tournament, pair.guest, pair.host)
+  claim result.shares == match_shares(tournament, pair.host, pair.guest)
+
+  score(play_match(tournament, pair))
+}
+
+spec fn candy_from(tournament: Tournament, me: Int, others: Int) -> Int {
+  range_list(0, others).sum(other => match_candy(tournament, me, other))
+}
+
 pub fn play(tournament: Tournament) -> Ledger {
+  claim is_the_ledger(tournament, result)
+
+  spec size = tournament.goblins.size
   var ledger = Ledger { candy: List.filled(tournament.goblins.size, 0) }
   for host in 0..tournament.goblins.size {
+    invariant ledger.candy.size == size
+    invariant every me in 0..size {
+      ledger.candy[me] == candy_from(tournament, me, if me < host { size } else { host })
+    }
+
+    invariant ledger.shares
+      == range_list(0, host).sum(earlier => hosted_shares(tournament, earlier))
+
+    spec shares_before = ledger.shares
     for guest in host + 1..tournament.goblins.size {
-      earned = score(play_match(tournament, Pair { host, guest }))
+      invariant ledger.candy.size == size
+      invariant every me in 0..size {
+        met = if me < host { size } else if me == host { guest } else { host + Int(me < guest) }
+        ledger.candy[me] == candy_from(tournament, me, met)
+      }
+
+      invariant ledger.shares
+        == shares_before + range_list(0, guest).sum(other => match_shares(tournament, host, other))
+
+      earned = score_match(tournament, Pair { host, guest })
       ledger.candy[host] += earned.mine
       ledger.candy[guest] += earned.theirs
       ledger.shares += earned.shares
