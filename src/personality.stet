@@ -23,6 +23,27 @@ pub fn Memory.mirrored(self) -> Memory {
 // on.
 pub const possible_memories: List<Memory> = list_memories()
 
+// Where a memory is among them.
+pub spec fn Memory.number(self) -> Int {
+  claim 0 <= result < 21
+
+  last = @last else return 0
+  before_last = @before_last else return 1 + swap_number(last)
+  5 + 4 * swap_number(before_last) + swap_number(last)
+}
+
+pub spec fn swap_number(swap: Swap) -> Int {
+  2 * Int(swap.mine == :cheat) + Int(swap.theirs == :cheat)
+}
+
+// Nobody remembers the round before last without the last one.
+pub spec fn Memory.is_possible(self) -> Bool { @last is not none or @before_last is none }
+
+pub proof fn no_memory_is_left_out(memory: Memory) {
+  require memory.is_possible()
+  claim possible_memories.size == 21 and possible_memories[memory.number()] == memory
+}
+
 fn list_memories() -> List<Memory> {
   swaps = Move.all.flat_map(mine => Move.all.map(theirs => Swap { mine, theirs }))
   first: List<Memory> = [Memory {}]
