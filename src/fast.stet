@@ -141,11 +141,12 @@ inline fn Tile.add(edit self, band: Band, playing: Lanes, book: Playbook, luck: 
   @keys.low = lanes_of(k => if playing[k] == 0 { @keys.low[k] } else { low_half(keys[k]) })
   @keys.high = lanes_of(k => if playing[k] == 0 { @keys.high[k] } else { high_half(keys[k]) })
 
-  book.look_up(band.first_host, (memory, choices) => {
+  for memory in 0..memory_count {
+    choices = book.look_up(band.first_host, memory)
     @hosts[memory] = select(playing, @hosts[memory], lanes_of(k => 0 -% (choices[k] & 1)))
-  })
+  }
 
-  book.look_up(band.first_guest(), (memory, choices) => {
-    @guests[memory] = select(playing, @guests[memory], choices)
-  })
+  for memory in 0..memory_count {
+    @guests[memory] = select(playing, @guests[memory], book.look_up(band.first_guest(), memory))
+  }
 }
