@@ -1,7 +1,9 @@
 // Counts the cheating in a tile's matches, and turns that into candy.
+part proofs/tally
+
 import ./accidents { strip_size }
 import ./board { Board, stretch_rounds }
-import ./candy { payoff }
+import ./candy { Swap, payoff }
 import ./lanes { Lanes, in_both, lanes_of, no_lanes, select, tile_strips }
 import ./tiles { Band }
 
@@ -16,45 +18,173 @@ const count_digits = 7
 
 expect stretch_rounds < 1 << count_digits and stretch_rounds % group_rounds == 0
 
-// Counts the rounds in which each lane in `playing` is set.
-inline fn count(groups: Size, playing: Lanes, lanes_in: fn(Size) -> Lanes) -> Counts {
-  var rows = [no_lanes; 8]
-  for group in 0..groups {
-    var twos = [no_lanes; 4], fours = [no_lanes; 2]
-    for at in 0..4 {
-      round = group * group_rounds + 2 * at
-      twos[at] = add_two(edit rows[0], lanes_in(round), lanes_in(round + 1))
-    }
+type Cheater = host | guest | both
 
-    for at in 0..2 {
-      fours[at] = add_two(edit rows[1], twos[2 * at], twos[2 * at + 1])
+inline fn Cheater.lanes(self, board: Board, round: Size) -> Lanes {
+  require round < stretch_rounds
+  claim every k in 0..tile_strips {
+    every place in 0..strip_size {
+      has_bit32(result[k], place) == @is_in(board.swap(round, k, place))
     }
-
-    var carry = add_two(edit rows[2], fours[0], fours[1])
-    for digit in 3..count_digits { carry = add_two(edit rows[digit], carry, no_lanes) }
   }
 
-  for digit in 0..count_digits { rows[digit] = in_both(rows[digit], playing) }
-  swap_bits(swap_bits(swap_bits(rows, 4, 0xf0f0_f0f0), 2, 0xcccc_cccc), 1, 0xaaaa_aaaa)
+  match self {
+    :host => board.get(round, :host)
+    :guest => board.get(round, :guest)
+    :both => in_both(board.get(round, :host), board.get(round, :guest))
+  }
+}
+
+// Counts the rounds that had this cheater, for each lane in `playing`.
+inline fn count(board: Board, cheater: Cheater, groups: Size, playing: Lanes) -> Counts {
+  require groups * group_rounds <= stretch_rounds
+  claim every k in 0..tile_strips {
+    every place in 0..strip_size {
+      count_at(result, k, place)
+        == if has_bit32(playing[k], place) {
+          times(board, cheater, groups * group_rounds, k, place)
+        } else {
+          0
+        }
+    }
+  }
+
+  var rows = [no_lanes; 8]
+  for group in 0..groups {
+    invariant rows[count_digits] == no_lanes
+    invariant every k in 0..tile_strips {
+      every place in 0..strip_size {
+        number_in(rows, k, place) == times(board, cheater, group * group_rounds, k, place)
+      }
+    }
+
+    var twos = [no_lanes; 4]
+    spec before = rows
+    for at in 0..4 {
+      invariant every digit in 1..8 { rows[digit] == before[digit] }
+      invariant every later in at..4 { twos[later] == no_lanes }
+      invariant every k in 0..tile_strips {
+        every place in 0..strip_size {
+          number_in(rows, k, place) + 2 * total_in(twos, k, place)
+            == times(board, cheater, group * group_rounds + 2 * at, k, place)
+        }
+      }
+
+      round = group * group_rounds + 2 * at
+      (a, b) = (cheater.lanes(board, round), cheater.lanes(board, round + 1))
+      prove every k in 0..tile_strips {
+        every place in 0..strip_size {
+          times(board, cheater, round + 2, k, place)
+            == times(board, cheater, round, k, place) + bit(a[k], place) + bit(b[k], place)
+        }
+      } by {
+        unfold times(board, cheater, round + 2, k, place) 2
+      }
+
+      twos[at] = add_two(edit rows[0], a, b)
+    }
+
+    add_twos(edit rows, twos)
+  }
+
+  spec unmasked = rows
+  for digit in 0..count_digits {
+    invariant every row in 0..8 {
+      every k in 0..tile_strips {
+        rows[row][k] == if row < digit { unmasked[row][k] & playing[k] } else { unmasked[row][k] }
+      }
+    }
+
+    rows[digit] = in_both(rows[digit], playing)
+  }
+
+  transpose(rows)
+}
+
+// Adds four carries from the lowest digit to the digits above it.
+inline fn add_twos(edit rows: [Lanes; 8], twos: [Lanes; 4]) {
+  proved require rows[count_digits] == no_lanes
+  claim rows[count_digits] == no_lanes
+  claim every k in 0..tile_strips {
+    every place in 0..strip_size {
+      sum = number_in(old rows, k, place) + 2 * total_in(twos, k, place)
+      if sum < 1 << count_digits { number_in(rows, k, place) == sum }
+    }
+  }
+
+  first_fours = add_two(edit rows[1], twos[0], twos[1])
+  second_fours = add_two(edit rows[1], twos[2], twos[3])
+  var carry = add_two(edit rows[2], first_fours, second_fours)
+  for digit in 3..count_digits {
+    invariant rows[count_digits] == no_lanes
+    invariant every k in 0..tile_strips {
+      every place in 0..strip_size {
+        number_in(rows, k, place) + (if has_bit32(carry[k], place) { 1 << digit } else { 0 })
+          == number_in(old rows, k, place) + 2 * total_in(twos, k, place)
+      }
+    }
+
+    carry = add_two(edit rows[digit], carry, no_lanes)
+  }
 }
 
 // Adds two bits to a digit, and returns the carry.
 inline fn add_two(edit digit: Lanes, a: Lanes, b: Lanes) -> Lanes {
+  claim every k in 0..tile_strips {
+    every place in 0..strip_size {
+      bit(digit[k], place) + 2 * bit(result[k], place)
+        == bit((old digit)[k], place) + bit(a[k], place) + bit(b[k], place)
+    }
+  }
+
   carry = lanes_of(k => (a[k] & b[k]) | (digit[k] & (a[k] | b[k])))
   digit = lanes_of(k => digit[k] ^ a[k] ^ b[k])
   carry
 }
 
+// Turns rows of binary digits into a byte for each match.
+inline fn transpose(rows: [Lanes; 8]) -> Counts {
+  claim every k in 0..tile_strips {
+    every place in 0..strip_size { count_at(result, k, place) == number_in(rows, k, place) }
+  }
+
+  first = swap_bits(rows, 4, 0xf0f0_f0f0)
+  second = swap_bits(first, 2, 0xcccc_cccc)
+  counts = swap_bits(second, 1, 0xaaaa_aaaa)
+  proof three_swaps_transpose(rows, first, second, counts)
+  counts
+}
+
 // One step of transposing 8 by 8 bits. Rows that are `gap` apart trade bits that are as far apart.
 inline fn swap_bits(rows: [Lanes; 8], gap: Size, upper_bits: u32) -> [Lanes; 8] {
+  proved require is_step(gap, upper_bits)
+  claim every row in 0..8 { is_swapped(result[row], rows, row, gap) }
+
   upper = lanes_of(_ => upper_bits)
   var swapped = [no_lanes; 8]
   for row in 0..8 {
+    invariant every done in 0..row { is_swapped(swapped[done], rows, done, gap) }
+
     other = rows[row ^ gap]
     swapped[row] = if row & gap == 0 {
       select(upper, rows[row], lanes_of(k => other[k] <<% gap))
     } else {
       select(upper, lanes_of(k => other[k] >> gap), rows[row])
+    }
+
+    prove is_swapped(swapped[row], rows, row, gap) by {
+      prove every k in 0..tile_strips {
+        every place in 0..strip_size {
+          has_bit32(swapped[row][k], place)
+            == if (row & gap) == (place & gap) {
+              has_bit32(rows[row][k], place)
+            } else {
+              has_bit32(other[k], place ^ gap)
+            }
+        }
+      } by {
+        shifts_trade_places(other[k], row, place, gap, upper_bits)
+      }
     }
   }
 
@@ -125,10 +255,9 @@ pub inline fn pay(
     board.set(unplayed, :guest, no_lanes)
   }
 
-  host_cheats = count(groups, playing, round => board.get(round, :host))
-  guest_cheats = count(groups, playing, round => board.get(round, :guest))
-  both_cheats =
-    count(groups, playing, round => in_both(board.get(round, :host), board.get(round, :guest)))
+  host_cheats = count(board, :host, groups, playing)
+  guest_cheats = count(board, :guest, groups, playing)
+  both_cheats = count(board, :both, groups, playing)
 
   var total = Outcome {}, near = no_lanes, far = no_lanes
   for place in 0..half_strip {
