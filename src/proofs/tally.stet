@@ -138,3 +138,206 @@ proof fn three_swaps_move(row: Int, place: Int) {
   claim row_before(row_1, place_1, 4) == place % 8
     and place_before(row_1, place_1, 4) == place / 8 * 8 + row by bits
 }
+
+spec fn packed(first: Int, second: Int) -> Int { first + 0x1_0000 * second }
+
+const most_in_a_pair = stretch_rounds * 0x1_0001
+
+proof fn pair_has_two_bytes(word: u32, byte: Int) {
+  require 0 <= byte < 2
+  claim (word >> (byte * 8)) & 0x00ff_00ff
+    == packed(byte_in(word, byte), byte_in(word, byte + 2)) by bits
+}
+
+proof fn two_bits_make_a_pair(word: u32, place: Int) {
+  require 0 <= place < half_strip
+  claim (word >> place) & 0x0001_0001
+    == packed(bit(word, place), bit(word, place + half_strip)) by bits
+}
+
+spec fn is_clear(board: Board, from: Int, to: Int) -> Bool {
+  require 0 <= from, to <= stretch_rounds
+
+  every round in from..to {
+    every k in 0..tile_strips {
+      board.word(round, :host, k) == 0 and board.word(round, :guest, k) == 0
+    }
+  }
+}
+
+proof fn clear_rounds_add_nothing(
+  cleared: Board,
+  board: Board,
+  rounds: Int,
+  cheater: Cheater,
+  counted: Int,
+  k: Int,
+  place: Int,
+) {
+  require 0 <= rounds <= stretch_rounds, 0 <= counted <= stretch_rounds, 0 <= k < tile_strips
+  require have_same_rounds(cleared, board, rounds), is_clear(cleared, rounds, counted)
+  decreases counted
+  claim times(cleared, cheater, counted, k, place)
+    == times(board, cheater, min(counted, rounds), k, place)
+
+  if counted > 0 {
+    clear_rounds_add_nothing(cleared, board, rounds, cheater, counted - 1, k, place)
+  }
+}
+
+spec fn Played.times(self, cheater: Cheater, k: Int, place: Int) -> Int {
+  require 0 <= k < tile_strips
+
+  if has_bit32(@playing[k], place) { times(@board, cheater, @rounds, k, place) } else { 0 }
+}
+
+spec fn Cheats.are_those_of(self, played: Played) -> Bool {
+  every k in 0..tile_strips {
+    every place in 0..strip_size {
+      count_at(@host, k, place) == played.times(:host, k, place)
+        and count_at(@guest, k, place) == played.times(:guest, k, place)
+        and count_at(@both, k, place) == played.times(:both, k, place)
+    }
+  }
+}
+
+// What some rounds come to, given how many of them had each cheater.
+spec fn Stake.worth(self, rounds: Int, host: Int, guest: Int, both: Int) -> Int {
+  (rounds - host - guest + both) * @in_round(Swap { mine: :share, theirs: :share })
+    + (host - both) * @in_round(Swap { mine: :cheat, theirs: :share })
+    + (guest - both) * @in_round(Swap { mine: :share, theirs: :cheat })
+    + both * @in_round(Swap { mine: :cheat, theirs: :cheat })
+}
+
+proof fn counts_give_sum(board: Board, stake: Stake, rounds: Int, k: Int, place: Int) {
+  require 0 <= rounds <= stretch_rounds, 0 <= k < tile_strips
+  decreases rounds
+  claim range_list(0, rounds).sum(round => stake.in_round(board.swap(round, k, place)))
+      == stake.worth(
+        rounds,
+        times(board, :host, rounds, k, place),
+        times(board, :guest, rounds, k, place),
+        times(board, :both, rounds, k, place),
+      ) by {
+    cases stake
+  }
+
+  if rounds > 0 { counts_give_sum(board, stake, rounds - 1, k, place) }
+}
+
+spec fn Played.worth(self, stake: Stake, k: Int, place: Int) -> Int {
+  require 0 <= k < tile_strips
+
+  rounds = if has_bit32(@playing[k], place) { @rounds } else { 0 }
+  stake.worth(rounds, @times(:host, k, place), @times(:guest, k, place), @times(:both, k, place))
+}
+
+proof fn counts_give_value(played: Played, k: Int, place: Int) {
+  require 0 <= k < tile_strips
+  claim every stake: Stake {
+    played.value(stake, k, place) == played.worth(stake, k, place)
+  } by {
+    counts_give_sum(played.board, stake, played.rounds, k, place)
+    unfold played.value(stake, k, place)
+  }
+}
+
+// An outcome is the guest's, so its `theirs` is the host's cheating.
+spec fn Outcome.worth(self, stake: Stake, k: Int) -> Int {
+  require 0 <= k < tile_strips
+
+  stake.worth(@rounds[k], @theirs[k], @mine[k], @both[k])
+}
+
+spec fn Outcome.is_at_most(self, k: Int, most: Int) -> Bool {
+  require 0 <= k < tile_strips
+
+  @rounds[k] <= most and @mine[k] <= most and @theirs[k] <= most and @both[k] <= most
+}
+
+spec fn Played.pair(self, stake: Stake, k: Int, place: Int) -> Int {
+  packed(@value(stake, k, place), @value(stake, k, place + half_strip))
+}
+
+spec fn Outcome.is_for_place(self, played: Played, k: Int, place: Int) -> Bool {
+  require 0 <= k < tile_strips
+
+  @is_at_most(k, most_in_a_pair)
+    and @worth(:host, k) == played.pair(:host, k, place)
+    and @worth(:guest, k) == played.pair(:guest, k, place)
+    and @worth(:shares, k) == played.pair(:shares, k, place)
+}
+
+// These two are the sums over the first `places` of each half of a strip.
+spec fn Played.host_pair(self, stake: Stake, k: Int, places: Int) -> Int {
+  packed(@hosted(stake, k, 0, places), @hosted(stake, k, half_strip, half_strip + places))
+}
+
+spec fn Played.guest_pair(self, guest: Int, places: Int) -> Int {
+  packed(@visited(guest, 0, places), @visited(guest + half_strip, half_strip, half_strip + places))
+}
+
+spec fn Outcome.is_total(self, played: Played, k: Int, places: Int) -> Bool {
+  require 0 <= k < tile_strips
+
+  @is_at_most(k, places * most_in_a_pair)
+    and @worth(:host, k) == played.host_pair(:host, k, places)
+    and @worth(:shares, k) == played.host_pair(:shares, k, places)
+}
+
+spec fn are_guests_totals(near: Lanes, far: Lanes, played: Played, places: Int) -> Bool {
+  every k in 0..tile_strips {
+    near[k] == played.guest_pair(k, places) and far[k] == played.guest_pair(k + tile_strips, places)
+  }
+}
+
+proof fn one_more_place(played: Played, guest: Int, place: Int) {
+  require 0 <= place < half_strip
+  claim played.guest_pair(guest, place + 1)
+    == played.guest_pair(guest, place) + played.pair(:guest, guest - place, place)
+  claim 0 <= played.guest_pair(guest, place + 1) <= u32.max_value()
+}
+
+proof fn halves_come_apart(first: Int, second: Int) {
+  require 0 <= first <= 0xffff, 0 <= second <= 0xffff
+  claim first_of(u32(packed(first, second))) == first
+    and second_of(u32(packed(first, second))) == second
+}
+
+proof fn halves_add_up(played: Played, stake: Stake, k: Int) {
+  pair = played.host_pair(stake, k, half_strip)
+  claim 0 <= pair <= u32.max_value()
+    and first_of(u32(pair)) + second_of(u32(pair)) == played.hosted(stake, k, 0, strip_size)
+
+  halves_come_apart(
+    played.hosted(stake, k, 0, half_strip),
+    played.hosted(stake, k, half_strip, strip_size),
+  )
+}
+
+proof fn guest_is_paid(near: Lanes, far: Lanes, played: Played, guest: Int) {
+  require are_guests_totals(near, far, played, half_strip)
+  claim played.visited(guest, 0, strip_size)
+    == if 0 <= guest < 16 {
+      first_of(near[guest])
+    } else if 16 <= guest < 32 {
+      first_of(far[guest - 16]) + second_of(near[guest - 16])
+    } else if 32 <= guest < 48 {
+      second_of(far[guest - 32])
+    } else {
+      0
+    }
+
+  halves_come_apart(
+    played.visited(guest, 0, half_strip),
+    played.visited(guest + half_strip, half_strip, strip_size),
+  )
+  halves_come_apart(
+    played.visited(guest - half_strip, 0, half_strip),
+    played.visited(guest, half_strip, strip_size),
+  )
+  prove played.visited(guest, 0, strip_size)
+    == played.visited(guest, 0, half_strip) + played.visited(guest, half_strip, strip_size)
+  prove 0 <= guest < 32 or played.visited(guest, 0, half_strip) == 0
+  prove 16 <= guest < 48 or played.visited(guest, half_strip, strip_size) == 0
+}
