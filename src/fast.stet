@@ -50,7 +50,7 @@ type Part { start: Cursor, tile_count: Size, ledger: Ledger, scratch: Box<Scratc
 pub type Arena { habits: List<Habits>, goblins: Size, parts: List<Part> }
 
 pub fn Arena.new(cast: [Personality], goblins: Size, rounds: Size, cores: Cores) -> Arena {
-  var parts = List<Part>(), start = Cursor { goblins }, tiles_left = tiles.count(goblins)
+  var parts = List<Part>(), start = Cursor.new(goblins), tiles_left = tiles.count(goblins)
   for parts_left in reverse 1..=part_count(tiles_left, rounds, cores) {
     tile_count = tiles_left.ceil_div(parts_left)
     ledger = Ledger { candy: List.filled(tiles.seat_count(goblins), 0) }
@@ -111,16 +111,20 @@ simd fn Part.play(
   var shares = 0, cursor = copy @start
   for _ in 0..@tile_count {
     tile.playing = no_lanes
-    cursor.each_band(band => tile.add(band, band.playing(size), book, tournament.luck))
+    for at in 0..cursor.band_count() {
+      band = cursor.band(at)
+      tile.add(band, band.playing(size), book, tournament.luck)
+    }
 
     var memories = Memories {}
     for start in 0..tournament.rounds by stretch_rounds {
       rounds = min(stretch_rounds, tournament.rounds - start)
       dice.roll(tile.keys, tile.playing, tournament.luck.chance, start, rounds, edit board)
       moves.play_stretch(tile.hosts, tile.guests, start == 0, rounds, edit memories, edit board)
-      cursor.each_band(band => {
+      for at in 0..cursor.band_count() {
+        band = cursor.band(at)
         shares += tally.pay(edit board, rounds, band, band.playing(size), edit @ledger.candy)
-      })
+      }
     }
 
     cursor.skip(1)

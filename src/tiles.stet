@@ -18,8 +18,25 @@ pub data Band { strip: Size, first_host: Size }
 
 pub inline fn Band.first_guest(self) -> Size { @first_host + 1 + @strip * strip_size }
 
+// The goblins at this place in the band's strip k, either of whom may be outside the village.
+pub spec fn Band.host(self, k: Int) -> Int { @first_host + k - empty_seats }
+
+pub spec fn Band.guest(self, k: Int, place: Int) -> Int {
+  @host(k) + 1 + @strip * strip_size + place
+}
+
+pub spec fn Band.has_match(self, goblins: Int, k: Int, place: Int) -> Bool {
+  0 <= k < tile_strips and 0 <= place < strip_size and 0 <= @host(k) and @guest(k, place) < goblins
+}
+
 // Returns the lanes that have a goblin in both seats.
 pub inline fn Band.playing(self, goblins: Size) -> Lanes {
+  claim every k in 0..tile_strips {
+    every place in 0..strip_size { has_bit32(result[k], place) == @has_match(goblins, k, place) }
+  }
+
+  claim every k in 0..tile_strips { (result[k] != 0) == @has_match(goblins, k, 0) }
+
   absent_hosts = i32(max(empty_seats - @first_host, 0))
   guests = i32((empty_seats + goblins - @first_guest()).clamp(0, guest_span))
   lanes_of(k => {
@@ -31,7 +48,32 @@ pub inline fn Band.playing(self, goblins: Size) -> Lanes {
 // How many hosts have enough goblins after them to have this strip.
 fn hosts_with(strip: Size, goblins: Size) -> Size { max(goblins - 1 - strip * strip_size, 0) }
 
+// How many strips are ahead of the first that has this number.
+pub spec fn strips_before(strip: Int, goblins: Int) -> Int {
+  decreases strip
+  claim result >= 0
+
+  if strip <= 0 { return 0 }
+  strips_before(strip - 1, goblins) + max(goblins - 1 - (strip - 1) * strip_size, 0)
+}
+
+pub spec fn line_size(goblins: Int) -> Int { strips_before(goblins.ceil_div(strip_size), goblins) }
+
+// The number of the one tile that has this pair's match.
+spec fn tile_of(host: Int, guest: Int, goblins: Int) -> Int {
+  require 0 <= host < guest
+
+  (strips_before((guest - host - 1) / strip_size, goblins) + host) / tile_strips
+}
+
 pub fn count(goblins: Size) -> Size {
+  claim result == line_size(goblins).ceil_div(tile_strips)
+  claim every guest in 0..goblins {
+    every host in 0..guest { tile_of(host, guest, goblins) < result }
+  } by {
+    strips_are_in_order((guest - host - 1) / strip_size + 1, goblins.ceil_div(strip_size), goblins)
+  }
+
   strips = goblins.ceil_div(strip_size)
   var total = 0
   for strip in 0..strips { total += hosts_with(strip, goblins) }
@@ -39,25 +81,91 @@ pub fn count(goblins: Size) -> Size {
 }
 
 // A place in the line of strips.
-pub data Cursor { goblins: Size, strip: Size = 0, host: Size = 0 }
+pub type Cursor {
+  pub readonly goblins: Size,
+  pub readonly strip: Size = 0,
+  pub readonly host: Size = 0,
+}
+  // It's at a strip that exists, unless it's past the end of the line.
+  claim @host < @hosts() or @hosts() <= 0
+
+pub fn Cursor.new(goblins: Size) -> Cursor {
+  claim result.goblins == goblins and result.position() == 0
+
+  Cursor { goblins }
+}
+
+spec fn Cursor.hosts(self) -> Int { @goblins - 1 - @strip * strip_size }
+
+pub spec fn Cursor.position(self) -> Int { strips_before(@strip, @goblins) + @host }
 
 pub fn Cursor.skip(edit self, tiles: Size) {
+  claim @goblins == old @goblins and @position() == (old self).position() + tiles * tile_strips
+
   @host += tiles * tile_strips
   while 0 < hosts_with(@strip, @goblins) <= @host {
+    invariant strips_before(@strip, @goblins) + @host == (old self).position() + tiles * tile_strips
+
     @host -= hosts_with(@strip, @goblins)
     @strip += 1
   }
 }
 
-// Visits the bands of the tile that begins here. If one strip's hosts run out, the next strip's
+// How many bands the tile that begins here has. If one strip's hosts run out, the next strip's
 // first hosts fill the other lanes. Only the last strip has so few that they could run out too.
-pub inline fn Cursor.each_band(self, visit: fn(Band)) {
+pub inline fn Cursor.band_count(self) -> Size {
+  claim result == @bands()
+
   hosts_left = hosts_with(@strip, @goblins) - @host
-  is_split = hosts_left < tile_strips and hosts_with(@strip + 1, @goblins) > 0
-  var band = Band { strip: @strip, first_host: empty_seats + @host }
-  loop {
-    visit(band)
-    if not is_split or band.strip > @strip { break }
-    band = Band { strip: @strip + 1, first_host: empty_seats - hosts_left }
+  if hosts_left < tile_strips and hosts_with(@strip + 1, @goblins) > 0 { 2 } else { 1 }
+}
+
+pub spec fn Cursor.bands(self) -> Int {
+  if @hosts() - @host < tile_strips and @hosts() > strip_size { 2 } else { 1 }
+}
+
+// The host of a band's first strip. The second band's is ahead of the village, in an empty seat.
+pub spec fn Cursor.first_host(self, at: Int) -> Int {
+  if at == 0 { @host } else { @host - @hosts() }
+}
+
+pub spec fn Cursor.has_band(self, at: Int, band: Band) -> Bool {
+  0 <= at < @bands() and band.strip == @strip + at and band.host(0) == @first_host(at)
+}
+
+pub inline fn Cursor.band(self, at: Size) -> Band {
+  proved require at < @bands()
+  claim @has_band(at, result)
+
+  if at == 0 {
+    return Band { strip: @strip, first_host: empty_seats + @host }
+  }
+
+  Band { strip: @strip + 1, first_host: empty_seats - (hosts_with(@strip, @goblins) - @host) }
+}
+
+// Whether one of this tile's bands has this pair's match.
+spec fn Cursor.has_pair(self, at: Int, host: Int, guest: Int) -> Bool {
+  at < @bands()
+    and 0 <= host - @first_host(at) < tile_strips
+    and 0 <= guest - host - 1 - (@strip + at) * strip_size < strip_size
+}
+
+// Each pair is in one band of its own tile, and in no other tile.
+pub proof fn tiles_have_each_pair_once(cursor: Cursor, tile: Int, host: Int, guest: Int) {
+  require cursor.position() == tile * tile_strips, 0 <= host < guest < cursor.goblins
+  claim Int(cursor.has_pair(0, host, guest)) + Int(cursor.has_pair(1, host, guest))
+    == Int(tile_of(host, guest, cursor.goblins) == tile)
+
+  strip = (guest - host - 1) / strip_size
+  strips_are_in_order(strip + 1, cursor.strip, cursor.goblins)
+  strips_are_in_order(cursor.strip + 2, strip, cursor.goblins)
+  unfold strips_before(cursor.strip + 2, cursor.goblins) 2
+  unfold strips_before(strip + 1, cursor.goblins)
+}
+
+pub proof fn strips_are_in_order(earlier: Int, later: Int, goblins: Int) {
+  claim if earlier <= later {
+    strips_before(earlier, goblins) <= strips_before(later, goblins)
   }
 }

@@ -1,7 +1,8 @@
 // Returns the seats of the host and the guest in each match of the tile at the cursor.
 fn matches_at(cursor: Cursor) -> List<(Int, Int)> {
   var matches = List<(Int, Int)>(), is_taken = [false; tile_strips]
-  cursor.each_band(band => {
+  for at in 0..cursor.band_count() {
+    band = cursor.band(at)
     for k, word in band.playing(cursor.goblins) {
       if word == 0 { continue }
       expect not is_taken[k]
@@ -11,7 +12,7 @@ fn matches_at(cursor: Cursor) -> List<(Int, Int)> {
         matches.push((band.first_host + k, band.first_guest() + k + place))
       }
     }
-  })
+  }
 
   matches
 }
