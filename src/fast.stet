@@ -1,14 +1,17 @@
 // Plays a tournament a tile of 512 matches at a time, on all cores. A tile's accidents are rolled
 // onto a board, its moves are played there, and then they're counted and paid for. None of that has
 // a step for any single match.
-import ./accidents { Luck, high_half, low_half }
+part proofs/fast
+
+import ./accidents { high_half, low_half, strip_size }
 import ./board { Board, stretch_rounds }
-import ./dice { Dice, Keys }
+import ./dice { Dice, Keys, has_accidents }
 import ./lanes { Lanes, lanes_of, no_lanes, select, tile_strips }
-import ./moves { Choices, Memories, memory_count }
-import ./personality { Personality }
+import ./moves { Choices, Memories, Stretch, choice, memory_count }
+import ./personality { Memory, Personality }
 import ./plain { Ledger, Tournament }
-import ./playbook { Habits, Playbook }
+import ./playbook { Habits, Playbook, are_habits_of }
+import ./rulebook { intention, is_match, swap_in }
 import ./tally
 import ./tiles { Band, Cursor, empty_seats }
 
@@ -48,8 +51,11 @@ type Part { start: Cursor, tile_count: Size, ledger: Ledger, scratch: Box<Scratc
 
 // What stays the same in all of a village's tournaments.
 pub type Arena { habits: List<Habits>, goblins: Size, parts: List<Part> }
+  claim every part in @parts { part.start.goblins == @goblins }
 
 pub fn Arena.new(cast: [Personality], goblins: Size, rounds: Size, cores: Cores) -> Arena {
+  claim result.is_for(cast)
+
   var parts = List<Part>(), start = Cursor.new(goblins), tiles_left = tiles.count(goblins)
   for parts_left in reverse 1..=part_count(tiles_left, rounds, cores) {
     tile_count = tiles_left.ceil_div(parts_left)
@@ -62,9 +68,13 @@ pub fn Arena.new(cast: [Personality], goblins: Size, rounds: Size, cores: Cores)
   Arena { habits: playbook.habits_of(cast), goblins, parts }
 }
 
-// The tournament has to have the cast that the arena was made for.
+// Whether the arena was made for this cast.
+pub spec fn Arena.is_for(self, cast: [Personality]) -> Bool { are_habits_of(@habits, cast) }
+
 pub fn Arena.play(edit self, tournament: Tournament) -> Ledger {
   require tournament.goblins.size == @goblins, tournament.cast.size == @habits.size
+  proved require @is_for(tournament.cast)
+  claim @is_for(tournament.cast)
 
   book = Playbook.new(@habits, tournament.goblins)
   @parts.parallel_each((_, edit part) => {
@@ -106,21 +116,35 @@ simd fn Part.play(
   edit dice: Dice,
   edit board: Board,
 ) {
+  proved require is_book_for(book, tournament) and @start.goblins == tournament.goblins.size
+
   @ledger.candy.fill(0)
   size = tournament.goblins.size
   var shares = 0, cursor = copy @start
   for _ in 0..@tile_count {
-    tile.playing = no_lanes
-    for at in 0..cursor.band_count() {
-      band = cursor.band(at)
-      tile.add(band, band.playing(size), book, tournament.luck)
-    }
+    tile.set_up(tournament, book, cursor)
 
     var memories = Memories {}
     for start in 0..tournament.rounds by stretch_rounds {
+      invariant start == 0 or start >= tournament.rounds or every band: Band {
+        if cursor.is_band(band) { remember(memories, tournament, band, start) }
+      }
+
+      invariant every band: Band {
+        if cursor.is_band(band) { tile.has_band(tournament, book, band) }
+      }
+
       rounds = min(stretch_rounds, tournament.rounds - start)
-      dice.roll(tile.keys, tile.playing, tournament.luck.chance, start, rounds, edit board)
-      moves.play_stretch(tile.hosts, tile.guests, start == 0, rounds, edit memories, edit board)
+      tile.play_rounds(
+        tournament,
+        start,
+        rounds,
+        edit dice,
+        edit memories,
+        edit board,
+        proof_only(book),
+        proof_only(cursor),
+      )
       for at in 0..cursor.band_count() {
         band = cursor.band(at)
         shares += tally.pay(edit board, rounds, band, band.playing(size), edit @ledger.candy)
@@ -133,24 +157,118 @@ simd fn Part.play(
   @ledger.shares = shares
 }
 
-inline fn Tile.add(edit self, band: Band, playing: Lanes, book: Playbook, luck: Luck) {
+// Puts a stretch of the tile's matches on the board.
+inline fn Tile.play_rounds(
+  self,
+  tournament: Tournament,
+  start: Size,
+  rounds: Size,
+  edit dice: Dice,
+  edit memories: Memories,
+  edit board: Board,
+  book: ProofOnly<Playbook>,
+  cursor: ProofOnly<Cursor>,
+) {
+  require 1 <= rounds <= stretch_rounds
+  proved require is_book_for(book, tournament) and start + rounds <= tournament.rounds
+  proved require every band: Band {
+    if cursor.is_band(band) {
+      @has_band(tournament, book, band)
+        and (start == 0 or remember(memories, tournament, band, start))
+    }
+  }
+
+  claim every band: Band {
+    if cursor.is_band(band) {
+      shows(board, tournament, band, start, rounds)
+        and (rounds < stretch_rounds or remember(memories, tournament, band, start + rounds))
+    }
+  }
+
+  dice.roll(@keys, @playing, tournament.luck.chance, start, rounds, edit board)
+  spec stretch = Stretch {
+    hosts: @hosts,
+    guests: @guests,
+    is_first: start == 0,
+    memories,
+    slips: board,
+  }
+
+  moves.play_stretch(@hosts, @guests, start == 0, rounds, edit memories, edit board)
+  prove every band: Band {
+    if cursor.is_band(band) {
+      shows(board, tournament, band, start, rounds)
+        and (rounds < stretch_rounds or remember(memories, tournament, band, start + rounds))
+    }
+  } by {
+    band_plays_its_matches(stretch, self, tournament, book, band, start, rounds, board, memories)
+  }
+}
+
+// Sets the lanes up for the tile that begins at the cursor.
+inline fn Tile.set_up(edit self, tournament: Tournament, book: Playbook, cursor: Cursor) {
+  claim every band: Band {
+    if cursor.is_band(band) { @has_band(tournament, book, band) }
+  }
+
+  proved require cursor.goblins == tournament.goblins.size
+
+  @playing = no_lanes
+  for at in 0..cursor.band_count() {
+    invariant every band: Band {
+      if cursor.is_band(band) and band.strip < cursor.strip + at {
+        @has_band(tournament, book, band)
+      }
+    }
+
+    next = cursor.band(at)
+    @add(next, next.playing(tournament.goblins.size), book, tournament)
+  }
+}
+
+inline fn Tile.add(edit self, band: Band, playing: Lanes, book: Playbook, tournament: Tournament) {
+  proved require are_playing(playing, band, tournament.goblins.size)
+  claim @has_band(tournament, book, band)
+  claim every k in 0..tile_strips { playing[k] != 0 or @has_same_strip(old self, k) }
+
   @playing = lanes_of(k => @playing[k] | playing[k])
 
   // An empty seat gets the first host's key, which it doesn't use.
   var keys = [u64(0); tile_strips]
   for k in 0..tile_strips {
-    keys[k] = luck.strip_key(max(band.first_host + k - empty_seats, 0), band.strip)
+    keys[k] = tournament.luck.strip_key(max(band.first_host + k - empty_seats, 0), band.strip)
   }
 
   @keys.low = lanes_of(k => if playing[k] == 0 { @keys.low[k] } else { low_half(keys[k]) })
   @keys.high = lanes_of(k => if playing[k] == 0 { @keys.high[k] } else { high_half(keys[k]) })
+  seat_hosts(edit @hosts, playing, book, band.first_host)
+  seat_guests(edit @guests, playing, book, band.first_guest())
+}
 
-  for memory in 0..memory_count {
-    choices = book.look_up(band.first_host, memory)
-    @hosts[memory] = select(playing, @hosts[memory], lanes_of(k => 0 -% (choices[k] & 1)))
+// All of a strip's lanes have the same host.
+inline fn seat_hosts(edit hosts: Choices, playing: Lanes, book: Playbook, first: Size) {
+  claim every memory in 0..memory_count {
+    are_seated(hosts[memory], (old hosts)[memory], playing, book, memory, first, 0)
   }
 
   for memory in 0..memory_count {
-    @guests[memory] = select(playing, @guests[memory], book.look_up(band.first_guest(), memory))
+    choices = book.look_up(first, memory)
+    hosts[memory] = select(playing, hosts[memory], lanes_of(k => spread_lowest_bit(choices[k])))
+  }
+}
+
+inline fn spread_lowest_bit(word: u32) -> u32 {
+  claim every place in 0..strip_size { has_bit32(result, place) == has_bit32(word, 0) }
+
+  0 -% (word & 1)
+}
+
+inline fn seat_guests(edit guests: Choices, playing: Lanes, book: Playbook, first: Size) {
+  claim every memory in 0..memory_count {
+    are_seated(guests[memory], (old guests)[memory], playing, book, memory, first, 1)
+  }
+
+  for memory in 0..memory_count {
+    guests[memory] = select(playing, guests[memory], book.look_up(first, memory))
   }
 }

@@ -30,6 +30,8 @@ pub inline fn select(mask: Lanes, if_clear: Lanes, if_set: Lanes) -> Lanes {
     }
   }
 
+  claim every k in 0..tile_strips { mask[k] != 0 or result[k] == if_clear[k] }
+
   lanes_of(k => (if_clear[k] & ~mask[k]) | (if_set[k] & mask[k]))
 }
 

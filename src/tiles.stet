@@ -133,6 +133,8 @@ pub spec fn Cursor.has_band(self, at: Int, band: Band) -> Bool {
   0 <= at < @bands() and band.strip == @strip + at and band.host(0) == @first_host(at)
 }
 
+pub spec fn Cursor.is_band(self, band: Band) -> Bool { @has_band(band.strip - @strip, band) }
+
 pub inline fn Cursor.band(self, at: Size) -> Band {
   proved require at < @bands()
   claim @has_band(at, result)

@@ -34,6 +34,9 @@ pub fn Setup.ranking(self, generation: Generation) -> List<Size> {
 
 fn Setup.play(self, edit arena: Arena, number: Size, take goblins: List<Size>) -> Generation
     uses nothing {
+  proved require arena.is_for(@cast)
+  claim arena.is_for(@cast)
+
   tournament = @tournament(number, goblins)
   ledger = match @engine {
     :fast => arena.play(tournament)
@@ -44,6 +47,9 @@ fn Setup.play(self, edit arena: Arena, number: Size, take goblins: List<Size>) -
 }
 
 fn Setup.after(self, edit arena: Arena, parents: Generation) -> Generation uses nothing {
+  proved require arena.is_for(@cast)
+  claim arena.is_for(@cast)
+
   goblins = succession.pass_on(parents.goblins, parents.ledger.candy, @ranking(parents), @turnover)
   @play(edit arena, parents.number + 1, goblins)
 }
