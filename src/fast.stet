@@ -1,7 +1,7 @@
 // Plays a tournament a tile of 512 matches at a time, on all cores. A tile's accidents are rolled
 // onto a board, its moves are played there, and then they're counted and paid for. None of that has
 // a step for any single match.
-part proofs/fast
+part proofs/fast, proofs/totals
 
 import ./accidents { high_half, low_half, strip_size }
 import ./board { Board, stretch_rounds }
@@ -12,7 +12,7 @@ import ./personality { Memory, Personality }
 import ./plain { Ledger, Tournament }
 import ./playbook { Habits, Playbook, are_habits_of }
 import ./rulebook { intention, is_match, swap_in }
-import ./tally
+import ./tally { Played, Stake, have_same_rounds }
 import ./tiles { Band, Cursor, empty_seats }
 
 pub type Cores = Int where it >= 1
@@ -119,42 +119,150 @@ simd fn Part.play(
   proved require is_book_for(book, tournament) and @start.goblins == tournament.goblins.size
 
   @ledger.candy.fill(0)
-  size = tournament.goblins.size
   var shares = 0, cursor = copy @start
   for _ in 0..@tile_count {
-    tile.set_up(tournament, book, cursor)
+    invariant cursor.goblins == tournament.goblins.size
 
-    var memories = Memories {}
-    for start in 0..tournament.rounds by stretch_rounds {
-      invariant start == 0 or start >= tournament.rounds or every band: Band {
-        if cursor.is_band(band) { remember(memories, tournament, band, start) }
-      }
-
-      invariant every band: Band {
-        if cursor.is_band(band) { tile.has_band(tournament, book, band) }
-      }
-
-      rounds = min(stretch_rounds, tournament.rounds - start)
-      tile.play_rounds(
-        tournament,
-        start,
-        rounds,
-        edit dice,
-        edit memories,
-        edit board,
-        proof_only(book),
-        proof_only(cursor),
-      )
-      for at in 0..cursor.band_count() {
-        band = cursor.band(at)
-        shares += tally.pay(edit board, rounds, band, band.playing(size), edit @ledger.candy)
-      }
-    }
-
+    shares += tile.play(tournament, book, cursor, edit dice, edit board, edit @ledger.candy)
     cursor.skip(1)
   }
 
   @ledger.shares = shares
+}
+
+// Plays the tile that begins at the cursor, pays its seats, and returns its count of shares.
+inline fn Tile.play(
+  edit self,
+  tournament: Tournament,
+  book: Playbook,
+  cursor: Cursor,
+  edit dice: Dice,
+  edit board: Board,
+  edit candy: [Int],
+) -> Int {
+  proved require is_book_for(book, tournament) and cursor.goblins == tournament.goblins.size
+  claim candy.size == old candy.size
+  claim every account: Account {
+    if account.exists(candy.size - empty_seats) {
+      account.balance(candy, result)
+        == account.balance(old candy, 0)
+          + account.tile_credit(tournament, cursor, cursor.bands(), tournament.rounds)
+    }
+  }
+
+  @set_up(tournament, book, cursor)
+  var memories = Memories {}, shares = 0
+  spec var played = 0
+  for start in 0..tournament.rounds by stretch_rounds {
+    invariant played == min(start, tournament.rounds) and candy.size == old candy.size
+    invariant start == 0 or start >= tournament.rounds or every band: Band {
+      if cursor.is_band(band) { remember(memories, tournament, band, start) }
+    }
+
+    invariant every account: Account {
+      if account.exists(candy.size - empty_seats) {
+        account.balance(candy, shares)
+          == account.balance(old candy, 0)
+            + account.tile_credit(tournament, cursor, cursor.bands(), played)
+      }
+    }
+
+    rounds = min(stretch_rounds, tournament.rounds - start)
+    @play_rounds(
+      tournament,
+      start,
+      rounds,
+      edit dice,
+      edit memories,
+      edit board,
+      proof_only(book),
+      proof_only(cursor),
+    )
+    shares += pay_tile(tournament, cursor, rounds, edit board, edit candy, proof_only(start))
+    spec played += rounds
+  }
+
+  shares
+}
+
+// Pays for the stretch that's on the board, and returns its count of shares.
+inline fn pay_tile(
+  tournament: Tournament,
+  cursor: Cursor,
+  rounds: Size,
+  edit board: Board,
+  edit candy: [Int],
+  start: ProofOnly<Size>,
+) -> Int {
+  require rounds <= stretch_rounds
+  proved require every band: Band {
+    if cursor.is_band(band) { shows(board, tournament, band, start, rounds) }
+  }
+
+  claim candy.size == old candy.size
+  claim every account: Account {
+    if account.exists(candy.size - empty_seats) {
+      account.balance(candy, result) - account.balance(old candy, 0)
+        == account.tile_credit(tournament, cursor, cursor.bands(), start + rounds)
+          - account.tile_credit(tournament, cursor, cursor.bands(), start)
+    }
+  }
+
+  var shares = 0
+  for at in 0..cursor.band_count() {
+    invariant have_same_rounds(board, old board, rounds) and candy.size == old candy.size
+    invariant every account: Account {
+      if account.exists(candy.size - empty_seats) {
+        account.balance(candy, shares) - account.balance(old candy, 0)
+          == account.tile_credit(tournament, cursor, at, start + rounds)
+            - account.tile_credit(tournament, cursor, at, start)
+      }
+    }
+
+    shares += pay_band(tournament, cursor.band(at), rounds, edit board, edit candy, start)
+  }
+
+  shares
+}
+
+inline fn pay_band(
+  tournament: Tournament,
+  band: Band,
+  rounds: Size,
+  edit board: Board,
+  edit candy: [Int],
+  start: ProofOnly<Size>,
+) -> Int {
+  require rounds <= stretch_rounds
+  proved require shows(board, tournament, band, start, rounds)
+  claim have_same_rounds(board, old board, rounds) and candy.size == old candy.size
+  claim every account: Account {
+    if account.exists(candy.size - empty_seats) {
+      account.balance(candy, result) - account.balance(old candy, 0)
+        == account.band_credit(tournament, band.strip, band.host(0), start + rounds)
+          - account.band_credit(tournament, band.strip, band.host(0), start)
+    }
+  }
+
+  playing = band.playing(tournament.goblins.size)
+  spec played = Played { board, rounds, playing }
+  prove every account: Account {
+    account.payment(played, band)
+      == account.band_credit(tournament, band.strip, band.host(0), start + rounds)
+        - account.band_credit(tournament, band.strip, band.host(0), start)
+  } by {
+    band_is_paid(account, played, tournament, band, start)
+  }
+
+  shares = tally.pay(edit board, rounds, band, playing, edit candy)
+  prove every account: Account {
+    if account.exists(candy.size - empty_seats) {
+      account.balance(candy, shares) - account.balance(old candy, 0)
+        == account.payment(played, band)
+    }
+  }
+
+  shares
 }
 
 // Puts a stretch of the tile's matches on the board.

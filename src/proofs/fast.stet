@@ -1,5 +1,4 @@
-// Why the fast version gives the rulebook's ledger. Each lane plays its pair's match, so a tile
-// adds what its strips come to, and the whole line of strips comes to every match once.
+// Why each lane of a tile plays its pair's match, as the rulebook has it.
 part of fast
 
 // What the host remembers after this many rounds.
