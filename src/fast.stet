@@ -11,23 +11,20 @@ import ./moves { Choices, Memories, Stretch, choice, memory_count }
 import ./personality { Memory, Personality }
 import ./plain { Ledger, Tournament }
 import ./playbook { Habits, Playbook, are_habits_of }
-import ./rulebook { intention, is_match, swap_in }
+import ./rulebook {
+  hosted_shares, intention, is_match, is_the_ledger, match_candy, match_shares, swap_in,
+  total_candy, total_shares,
+}
 import ./tally { Played, Stake, have_same_rounds }
-import ./tiles { Band, Cursor, empty_seats }
+import ./tiles { Band, Cursor, empty_seats, line_size, strips_are_in_order, strips_before }
 
 pub type Cores = Int where it >= 1
-
-// Plays a single tournament. A village does the same, but keeps its arena for the next.
-pub fn play(tournament: Tournament, cores: Cores) -> Ledger {
-  tested claim same as plain.play
-
-  var arena = Arena.new(tournament.cast, tournament.goblins.size, tournament.rounds, cores)
-  arena.play(tournament)
-}
 
 // The cores take a part of the tournament at a time. More parts share the work more evenly, but
 // each has to be handed over and added up, which takes about as long as playing a tile.
 fn part_count(tile_count: Size, rounds: Size, cores: Cores) -> Size {
+  claim result >= 1 or tile_count == 0
+
   work = tile_count * (rounds + setup_rounds)
   busy_cores = (work / least_for_a_core).clamp(1, cores)
   parts_each = (work / busy_cores / least_for_an_extra_part).clamp(1, most_parts_for_a_core)
@@ -51,13 +48,19 @@ type Part { start: Cursor, tile_count: Size, ledger: Ledger, scratch: Box<Scratc
 
 // What stays the same in all of a village's tournaments.
 pub type Arena { habits: List<Habits>, goblins: Size, parts: List<Part> }
-  claim every part in @parts { part.start.goblins == @goblins }
+  // Its parts share out the whole line of strips, with no gap or overlap.
+  claim follow_on(@parts, @goblins) and end_of(@parts, @parts.size) >= line_size(@goblins)
 
 pub fn Arena.new(cast: [Personality], goblins: Size, rounds: Size, cores: Cores) -> Arena {
   claim result.is_for(cast)
 
   var parts = List<Part>(), start = Cursor.new(goblins), tiles_left = tiles.count(goblins)
-  for parts_left in reverse 1..=part_count(tiles_left, rounds, cores) {
+  for parts_left in reverse 1..part_count(tiles_left, rounds, cores) + 1 {
+    invariant follow_on(parts, goblins) and start.goblins == goblins
+    invariant start.position() == end_of(parts, parts.size)
+    invariant start.position() + tiles_left * tile_strips >= line_size(goblins)
+    invariant parts_left > 1 or tiles_left == 0
+
     tile_count = tiles_left.ceil_div(parts_left)
     ledger = Ledger { candy: List.filled(tiles.seat_count(goblins), 0) }
     parts.push(Part { start, tile_count, ledger })
@@ -71,30 +74,61 @@ pub fn Arena.new(cast: [Personality], goblins: Size, rounds: Size, cores: Cores)
 // Whether the arena was made for this cast.
 pub spec fn Arena.is_for(self, cast: [Personality]) -> Bool { are_habits_of(@habits, cast) }
 
+// Whatever earlier tournaments have left in the arena, this gives what the plain version does.
 pub fn Arena.play(edit self, tournament: Tournament) -> Ledger {
   require tournament.goblins.size == @goblins, tournament.cast.size == @habits.size
   proved require @is_for(tournament.cast)
   claim @is_for(tournament.cast)
+  claim is_the_ledger(tournament, result)
+  claim result == plain.play(tournament)
 
   book = Playbook.new(@habits, tournament.goblins)
-  @parts.parallel_each((_, edit part) => {
+  @parts.parallel_each((at, edit part) => {
+    invariant @parts.size == old @parts.size
+    invariant every i, each in @parts {
+      each.start == (old @parts)[i].start and each.tile_count == (old @parts)[i].tile_count
+    }
+
+    invariant every done in 0..at { @parts[done].is_played(tournament) }
+
     // The scratch space is made here, so that it starts in the cache of the core that uses it.
     var scratch = part.scratch.take() else Box.of(Scratch {})
     part.play(tournament, book, edit scratch.tile, edit scratch.dice, edit scratch.board)
     part.scratch = scratch
   })
 
-  @add_up()
+  @add_up(proof_only(tournament))
 }
 
 type Scratch { board: Board = Board {}, tile: Tile = Tile {}, dice: Dice = Dice.new() }
 
-simd fn Arena.add_up(self) -> Ledger {
+simd fn Arena.add_up(self, tournament: ProofOnly<Tournament>) -> Ledger {
+  proved require tournament.goblins.size == @goblins
+  proved require every part in @parts { part.is_played(tournament) }
+  claim is_the_ledger(tournament, result)
+
   var candy = List.filled(@goblins, 0), shares = 0
-  for part in @parts {
+  for at, part in @parts {
+    invariant candy.size == @goblins
+    invariant every goblin in 0..@goblins {
+      candy[goblin] == Account.candy(goblin).between(tournament, 0, end_of(@parts, at))
+    }
+
+    invariant shares == Account.shares.between(tournament, 0, end_of(@parts, at))
+
+    prove every goblin in 0..part.ledger.candy.size - empty_seats {
+      part.ledger.candy[empty_seats + goblin]
+        == Account.candy(goblin).between(tournament, end_of(@parts, at), end_of(@parts, at + 1))
+    }
+
     earned = part.ledger.candy[empty_seats..empty_seats + @goblins]
     for goblin in 0..@goblins { candy[goblin] += earned[goblin] }
     shares += part.ledger.shares
+  }
+
+  proof line_has_every_match(:shares, tournament, end_of(@parts, @parts.size))
+  prove every goblin in 0..@goblins { candy[goblin] == total_candy(tournament, goblin) } by {
+    line_has_every_match(:candy(goblin), tournament, end_of(@parts, @parts.size))
   }
 
   Ledger { candy, shares }
@@ -117,11 +151,26 @@ simd fn Part.play(
   edit board: Board,
 ) {
   proved require is_book_for(book, tournament) and @start.goblins == tournament.goblins.size
+  claim @start == old @start and @tile_count == old @tile_count and @is_played(tournament)
 
   @ledger.candy.fill(0)
   var shares = 0, cursor = copy @start
-  for _ in 0..@tile_count {
+  for _done in 0..@tile_count {
     invariant cursor.goblins == tournament.goblins.size
+    invariant cursor.position() == @start.position() + _done * tile_strips
+    invariant every account: Account {
+      if account.exists(@ledger.candy.size - empty_seats) {
+        account.balance(@ledger.candy, shares)
+          == account.between(tournament, @start.position(), cursor.position())
+      }
+    }
+
+    prove every account: Account {
+      account.between(tournament, cursor.position(), cursor.position() + tile_strips)
+        == account.tile_credit(tournament, cursor, cursor.bands(), tournament.rounds)
+    } by {
+      tile_moves_the_line_on(account, tournament, cursor)
+    }
 
     shares += tile.play(tournament, book, cursor, edit dice, edit board, edit @ledger.candy)
     cursor.skip(1)

@@ -31,6 +31,11 @@ fn random_personality(edit rng: random.Rng) -> Personality {
   Personality { name: "Random", rules, otherwise: :share }
 }
 
+fn play(tournament: Tournament, cores: Cores) -> Ledger {
+  var arena = Arena.new(tournament.cast, tournament.goblins.size, tournament.rounds, cores)
+  arena.play(tournament)
+}
+
 fn expect_agreement(size: Size, rounds: Size, luck: Luck, cores: Cores = 3) {
   var rng = random.new(luck.seed), personalities = cast.starters()
   for _ in 0..8 { personalities.push(random_personality(edit rng)) }
@@ -56,6 +61,21 @@ test "generated villages earn what they do in the plain version" (
   luck: Luck,
 ) {
   expect_agreement(size, rounds, luck)
+}
+
+type Cast = List<Personality> where 1 <= it.size <= 4
+type Picks = List<u8> where it.size <= 40
+
+test "generated personalities earn what they do in the plain version, on any number of cores" (
+  personalities: Cast,
+  picks: Picks,
+  rounds: Few,
+  luck: Luck,
+  cores: Cores,
+) {
+  goblins: List<Size> = picks.map(pick => Int(pick) % personalities.size)
+  tournament = Tournament { cast: personalities, goblins, rounds, luck }
+  expect play(tournament, cores) == plain.play(tournament)
 }
 
 test "villages that end at each edge of a tile" {

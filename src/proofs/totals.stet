@@ -278,3 +278,282 @@ proof fn band_is_paid(
     shares_are_counted(played, tournament, band, start, tile_strips)
   }
 }
+
+// What the line adds up to this position, counting only the strips numbered below `strips`.
+spec fn Account.line_credit(self, tournament: Tournament, strips: Int, position: Int) -> Int {
+  decreases strips
+
+  if strips <= 0 { return 0 }
+  hosts = position - strips_before(strips - 1, tournament.goblins.size)
+  @line_credit(tournament, strips - 1, position)
+    + @credit(tournament, strips - 1, hosts, tournament.rounds)
+}
+
+// What all of the line adds, up to this position.
+spec fn Account.up_to(self, tournament: Tournament, position: Int) -> Int {
+  opaque
+
+  @line_credit(tournament, tournament.goblins.size.ceil_div(strip_size), position)
+}
+
+spec fn Account.between(self, tournament: Tournament, from: Int, to: Int) -> Int {
+  @up_to(tournament, to) - @up_to(tournament, from)
+}
+
+proof fn absent_hosts_add_nothing(
+  account: Account,
+  tournament: Tournament,
+  strip: Int,
+  hosts: Int,
+) {
+  require strip >= 0
+
+  (size, rounds) = (tournament.goblins.size, tournament.rounds)
+  claim if hosts <= 0 or size - 1 <= strip * strip_size {
+    account.credit(tournament, strip, hosts, rounds) == 0
+  }
+
+  claim if hosts >= size - 1 - strip * strip_size {
+    account.credit(tournament, strip, hosts, rounds)
+      == account.credit(tournament, strip, size, rounds)
+  }
+
+  unfold account.credit(tournament, strip, hosts, rounds)
+  unfold account.credit(tournament, strip, size, rounds)
+  if account is :candy(goblin) {
+    empty_strip_is_worthless(tournament, :host, strip, goblin)
+  } else {
+    later_hosts_add_no_shares(tournament, strip, hosts)
+    later_hosts_add_no_shares(tournament, strip, size)
+  }
+}
+
+proof fn empty_strip_is_worthless(tournament: Tournament, stake: Stake, strip: Int, host: Int) {
+  claim 0 <= host < tournament.goblins.size - 1 - strip * strip_size
+    or strip_value(tournament, stake, strip, host, tournament.rounds) == 0
+}
+
+proof fn later_hosts_add_no_shares(tournament: Tournament, strip: Int, hosts: Int) {
+  decreases hosts
+  claim strips_shares(tournament, strip, 0, hosts, tournament.rounds) == strips_shares(
+    tournament,
+    strip,
+    0,
+    min(hosts, tournament.goblins.size - 1 - strip * strip_size),
+    tournament.rounds,
+  )
+
+  if hosts > 0 {
+    later_hosts_add_no_shares(tournament, strip, hosts - 1)
+    empty_strip_is_worthless(tournament, :shares, strip, hosts - 1)
+  }
+}
+
+proof fn tile_adds_its_strips(
+  account: Account,
+  tournament: Tournament,
+  cursor: Cursor,
+  strips: Int,
+) {
+  require cursor.goblins == tournament.goblins.size, strips >= 0
+  decreases strips
+  claim account.line_credit(tournament, strips, cursor.position() + tile_strips)
+      - account.line_credit(tournament, strips, cursor.position())
+    == account.tile_credit(
+      tournament,
+      cursor,
+      min(strips - cursor.strip, cursor.bands()),
+      tournament.rounds,
+    )
+
+  if strips > 0 {
+    (strip, size) = (strips - 1, cursor.goblins)
+    hosts = cursor.position() - strips_before(strip, size)
+    tile_adds_its_strips(account, tournament, cursor, strip)
+    absent_hosts_add_nothing(account, tournament, strip, hosts)
+    absent_hosts_add_nothing(account, tournament, strip, hosts + tile_strips)
+    strips_are_in_order(strips, cursor.strip, size)
+    strips_are_in_order(cursor.strip + 2, strip, size)
+    unfold strips_before(cursor.strip + 2, size) 2
+    unfold strips_before(strips, size)
+  }
+}
+
+proof fn tile_moves_the_line_on(account: Account, tournament: Tournament, cursor: Cursor) {
+  require cursor.goblins == tournament.goblins.size
+  claim account.up_to(tournament, cursor.position() + tile_strips)
+      - account.up_to(tournament, cursor.position())
+    == account.tile_credit(tournament, cursor, cursor.bands(), tournament.rounds)
+
+  tile_adds_its_strips(account, tournament, cursor, cursor.goblins.ceil_div(strip_size))
+  absent_hosts_add_nothing(account, tournament, cursor.strip, cursor.host)
+  absent_hosts_add_nothing(account, tournament, cursor.strip, cursor.host + tile_strips)
+  unfold account.up_to(tournament, cursor.position() + tile_strips)
+  unfold account.up_to(tournament, cursor.position())
+}
+
+proof fn line_starts_empty(account: Account, tournament: Tournament, strips: Int) {
+  decreases strips
+  claim account.line_credit(tournament, strips, 0) == 0
+
+  if strips > 0 {
+    line_starts_empty(account, tournament, strips - 1)
+    absent_hosts_add_nothing(
+      account,
+      tournament,
+      strips - 1,
+      -strips_before(strips - 1, tournament.goblins.size),
+    )
+  }
+}
+
+// The rulebook's numbers, for just the matches between goblins who are at most `reach` apart.
+spec fn candy_within(tournament: Tournament, goblin: Int, reach: Int) -> Int {
+  range_list(goblin - reach, goblin + reach + 1)
+    .sum(other => match_candy(tournament, goblin, other))
+}
+
+spec fn shares_within(tournament: Tournament, host: Int, reach: Int) -> Int {
+  range_list(host + 1, host + reach + 1).sum(guest => match_shares(tournament, host, guest))
+}
+
+spec fn Account.within(self, tournament: Tournament, reach: Int) -> Int {
+  match self {
+    :candy(goblin) => candy_within(tournament, goblin, reach)
+    :shares =>
+      range_list(0, tournament.goblins.size).sum(host => shares_within(tournament, host, reach))
+  }
+}
+
+proof fn values_are_the_rulebooks(tournament: Tournament, host: Int, guest: Int) {
+  require host < guest
+  claim match_value(tournament, :host, host, guest, tournament.rounds)
+    == match_candy(tournament, host, guest)
+  claim match_value(tournament, :guest, host, guest, tournament.rounds)
+    == match_candy(tournament, guest, host)
+  claim match_value(tournament, :shares, host, guest, tournament.rounds)
+    == match_shares(tournament, host, guest)
+
+  unfold match_value(tournament, :host, host, guest, tournament.rounds)
+  unfold match_value(tournament, :guest, host, guest, tournament.rounds)
+  unfold match_value(tournament, :shares, host, guest, tournament.rounds)
+}
+
+// Each place in a goblin's strips reaches one goblin further, on either side.
+proof fn places_reach_further(tournament: Tournament, goblin: Int, strip: Int, places: Int) {
+  require strip >= 0, places >= 0
+  decreases places
+
+  (reach, rounds) = (strip * strip_size, tournament.rounds)
+  claim candy_within(tournament, goblin, reach + places) - candy_within(tournament, goblin, reach)
+    == range_list(0, places)
+        .sum(place => match_value(tournament, :host, goblin, goblin + 1 + reach + place, rounds))
+      + range_list(0, places)
+        .sum(place => match_value(tournament, :guest, goblin - 1 - reach - place, goblin, rounds))
+  claim shares_within(tournament, goblin, reach + places) - shares_within(tournament, goblin, reach)
+    == range_list(0, places)
+      .sum(place => match_value(tournament, :shares, goblin, goblin + 1 + reach + place, rounds))
+
+  if places > 0 {
+    places_reach_further(tournament, goblin, strip, places - 1)
+    values_are_the_rulebooks(tournament, goblin, goblin + reach + places)
+    values_are_the_rulebooks(tournament, goblin - reach - places, goblin)
+  }
+}
+
+proof fn strips_reach_further(account: Account, tournament: Tournament, strip: Int) {
+  require account.exists(tournament.goblins.size), strip >= 0
+
+  (size, reach) = (tournament.goblins.size, strip * strip_size)
+  claim account.credit(tournament, strip, size, tournament.rounds)
+    == account.within(tournament, reach + strip_size) - account.within(tournament, reach)
+
+  unfold account.credit(tournament, strip, size, tournament.rounds)
+  if account is :candy(goblin) {
+    places_reach_further(tournament, goblin, strip, strip_size)
+  } else {
+    prove every host in 0..size {
+      strip_value(tournament, :shares, strip, host, tournament.rounds)
+        == shares_within(tournament, host, reach + strip_size)
+          - shares_within(tournament, host, reach)
+    } by {
+      places_reach_further(tournament, host, strip, strip_size)
+    }
+  }
+}
+
+proof fn whole_strips_reach(account: Account, tournament: Tournament, strips: Int, position: Int) {
+  require account.exists(tournament.goblins.size),
+    strips >= 0,
+    position >= strips_before(strips, tournament.goblins.size)
+  decreases strips
+  claim account.line_credit(tournament, strips, position)
+    == account.within(tournament, strips * strip_size)
+
+  if strips > 0 {
+    whole_strips_reach(account, tournament, strips - 1, position)
+    absent_hosts_add_nothing(
+      account,
+      tournament,
+      strips - 1,
+      position - strips_before(strips - 1, tournament.goblins.size),
+    )
+    strips_reach_further(account, tournament, strips - 1)
+  }
+}
+
+proof fn whole_village_is_within(tournament: Tournament, goblin: Int, reach: Int) {
+  require 0 <= goblin < tournament.goblins.size <= reach
+  claim candy_within(tournament, goblin, reach) == total_candy(tournament, goblin)
+  claim shares_within(tournament, goblin, reach) == hosted_shares(tournament, goblin)
+}
+
+spec fn Account.total(self, tournament: Tournament) -> Int {
+  match self {
+    :candy(goblin) => total_candy(tournament, goblin)
+    :shares => total_shares(tournament)
+  }
+}
+
+proof fn line_has_every_match(account: Account, tournament: Tournament, end: Int) {
+  require account.exists(tournament.goblins.size), end >= line_size(tournament.goblins.size)
+  claim account.up_to(tournament, end) - account.up_to(tournament, 0) == account.total(tournament)
+
+  strips = tournament.goblins.size.ceil_div(strip_size)
+  unfold account.up_to(tournament, end)
+  unfold account.up_to(tournament, 0)
+  line_starts_empty(account, tournament, strips)
+  whole_strips_reach(account, tournament, strips, end)
+  if account is :candy(goblin) {
+    whole_village_is_within(tournament, goblin, strips * strip_size)
+  } else {
+    prove every host in 0..tournament.goblins.size {
+      shares_within(tournament, host, strips * strip_size) == hosted_shares(tournament, host)
+    } by {
+      whole_village_is_within(tournament, host, strips * strip_size)
+    }
+  }
+}
+
+// Where the line has got to after this many parts.
+spec fn end_of(parts: [Part], count: Int) -> Int {
+  part = parts.get(count - 1) else return 0
+  part.start.position() + part.tile_count * tile_strips
+}
+
+spec fn follow_on(parts: [Part], goblins: Int) -> Bool {
+  every at, part in parts {
+    part.start.goblins == goblins and part.start.position() == end_of(parts, at)
+  }
+}
+
+// Whether the part's ledger has what its tiles come to.
+spec fn Part.is_played(self, tournament: Tournament) -> Bool {
+  every account: Account {
+    if account.exists(@ledger.candy.size - empty_seats) {
+      account.balance(@ledger.candy, @ledger.shares)
+        == account.up_to(tournament, @start.position() + @tile_count * tile_strips)
+          - account.up_to(tournament, @start.position())
+    }
+  }
+}
