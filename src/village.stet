@@ -1,9 +1,12 @@
 // A village over its generations. Nothing is stored between runs, since any generation can be
 // reached again from the setup.
+part proofs/village
+
 import ./accidents { Chance, Luck }
 import ./fast { Arena, Cores }
 import ./personality { Personality }
 import ./plain { Ledger, Tournament }
+import ./rulebook { is_the_ledger }
 import ./succession { Turnover }
 
 pub type Engine = fast | plain
@@ -28,6 +31,42 @@ pub fn Setup.tournament(self, number: Size, goblins: [Size]) -> Tournament {
   Tournament { cast: @cast, goblins, rounds: @rounds, luck }
 }
 
+// Whether a generation's ledger is the rulebook's.
+pub spec fn Setup.has_counted(self, generation: Generation) -> Bool {
+  (every kind in generation.goblins { kind < @cast.size })
+    and is_the_ledger(@tournament(generation.number, generation.goblins), generation.ledger)
+}
+
+// Whether these goblins are the ones who come after `parents`.
+spec fn are_heirs(goblins: [Size], parents: Generation, seed: u64, turnover: Turnover) -> Bool {
+  opaque
+
+  candy = parents.ledger.candy
+  if goblins.size != parents.goblins.size or goblins.size != candy.size { return false }
+  if not (succession.rank(candy, seed, parents.number) returns _) { return false }
+
+  ranking = succession.rank(candy, seed, parents.number)
+  succession.pass_on(parents.goblins, candy, ranking, turnover) returns _
+    and succession.pass_on(parents.goblins, candy, ranking, turnover) == goblins
+}
+
+// Whether this is the village's generation with this number. The engine and the cores play no part.
+pub spec fn Setup.has_generation(self, number: Int, generation: Generation) -> Bool {
+  decreases number
+
+  generation.number == number
+    and generation.goblins.size == @founders.size
+    and @has_counted(generation)
+    and if number <= 1 {
+      generation.goblins == @founders
+    } else {
+      any parents: Generation {
+        @has_generation(number - 1, parents)
+          and are_heirs(generation.goblins, parents, @seed, @turnover)
+      }
+    }
+}
+
 pub fn Setup.ranking(self, generation: Generation) -> List<Size> {
   succession.rank(generation.ledger.candy, @seed, generation.number)
 }
@@ -36,6 +75,7 @@ fn Setup.play(self, edit arena: Arena, number: Size, take goblins: List<Size>) -
     uses nothing {
   proved require arena.is_for(@cast)
   claim arena.is_for(@cast)
+  claim result.number == number and result.goblins == goblins and @has_counted(result)
 
   tournament = @tournament(number, goblins)
   ledger = match @engine {
@@ -48,9 +88,14 @@ fn Setup.play(self, edit arena: Arena, number: Size, take goblins: List<Size>) -
 
 fn Setup.after(self, edit arena: Arena, parents: Generation) -> Generation uses nothing {
   proved require arena.is_for(@cast)
-  claim arena.is_for(@cast)
+  proved require parents.number >= 1 and @has_generation(parents.number, parents)
+  claim arena.is_for(@cast) and @has_generation(parents.number + 1, result)
 
   goblins = succession.pass_on(parents.goblins, parents.ledger.candy, @ranking(parents), @turnover)
+  prove are_heirs(goblins, parents, @seed, @turnover) by {
+    unfold are_heirs(goblins, parents, @seed, @turnover)
+  }
+
   @play(edit arena, parents.number + 1, goblins)
 }
 
@@ -62,6 +107,9 @@ fn Setup.play_through(self, last: Int, visit: fn(Generation)) -> Generation {
   var generation = @play(edit arena, 1, @founders)
   visit(generation)
   while generation.number < last {
+    invariant arena.is_for(@cast) and 1 <= generation.number <= last
+    invariant @has_generation(generation.number, generation)
+
     generation = @after(edit arena, generation)
     visit(generation)
   }
@@ -70,6 +118,8 @@ fn Setup.play_through(self, last: Int, visit: fn(Generation)) -> Generation {
 }
 
 pub fn Setup.generation(self, number: Int) -> Generation uses nothing {
+  claim @has_generation(number, result)
+
   @play_through(number, _ => {})
 }
 
@@ -79,7 +129,24 @@ pub data Census { counts: List<Int>, candy: Int, shares: Int, moves: Int }
 // Trust is the percentage of the moves made that were shares.
 pub fn Census.trust(self) -> F64 { 100.0 * F64(@shares) / F64(@moves) }
 
+spec fn is_census_of(census: Census, generation: Generation, kinds: Int, rounds: Int) -> Bool {
+  size = generation.goblins.size
+  census.counts.size == kinds
+    and (every kind, count in census.counts { count == generation.goblins.count_of(kind) })
+    and census.candy == generation.ledger.candy.sum()
+    and census.shares == generation.ledger.shares
+    and census.moves == size * (size - 1) * rounds
+}
+
+spec fn Setup.has_census(self, number: Int, census: Census) -> Bool {
+  any generation: Generation {
+    @has_generation(number, generation) and is_census_of(census, generation, @cast.size, @rounds)
+  }
+}
+
 fn Setup.census(self, generation: Generation) -> Census {
+  claim is_census_of(result, generation, @cast.size, @rounds)
+
   var counts = List.filled(@cast.size, 0)
   for kind in generation.goblins { counts[kind] += 1 }
   size = generation.goblins.size
@@ -92,7 +159,57 @@ fn Setup.census(self, generation: Generation) -> Census {
 }
 
 pub fn Setup.history(self, generations: Int) -> List<Census> uses nothing {
+  claim result.size == generations
+  claim every at, census in result { @has_census(at + 1, census) }
+
   var history = List<Census>()
-  _ = @play_through(generations, generation => history.push(@census(generation)))
+  _ = @play_through(generations, generation => {
+    invariant every at, census in history { @has_census(at + 1, census) }
+
+    history.push(@census(generation))
+  })
+
   history
+}
+
+// Whether two setups differ in nothing but their engines and cores.
+spec fn are_alike(setup: Setup, other: Setup) -> Bool {
+  other == Setup { ..setup, engine: other.engine, cores: other.cores }
+}
+
+// The same personalities, settings and seed give the same history, on either engine and any number
+// of cores.
+pub proof fn histories_agree(setup: Setup, other: Setup, generations: Size) {
+  require are_alike(setup, other)
+  require setup.history(generations) returns _, other.history(generations) returns _
+  claim setup.history(generations) == other.history(generations)
+
+  (a, b) = (setup.history(generations), other.history(generations))
+  prove every at in 0..generations { a[at] == b[at] } by {
+    one_census(setup, other, at + 1, a[at], b[at])
+  }
+}
+
+// They agree on each goblin's personality and candy too.
+pub proof fn generations_agree(setup: Setup, other: Setup, number: Size) {
+  require are_alike(setup, other)
+  require setup.generation(number) returns _, other.generation(number) returns _
+  claim setup.generation(number) == other.generation(number)
+
+  one_generation(setup, other, number, setup.generation(number), other.generation(number))
+}
+
+// A generation that's reached again, for its standings or a replay, is the one in the history.
+pub proof fn generation_is_in_history(setup: Setup, generations: Size, number: Size) {
+  require 1 <= number <= generations
+  require setup.history(generations) returns _, setup.generation(number) returns _
+
+  again = setup.generation(number)
+  claim is_census_of(setup.history(generations)[number - 1], again, setup.cast.size, setup.rounds)
+
+  prove every first: Generation {
+    if setup.has_generation(number, first) { first == again }
+  } by {
+    one_generation(setup, setup, number, first, again)
+  }
 }
