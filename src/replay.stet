@@ -4,25 +4,68 @@ import ./accidents { Pair }
 import ./candy { Move, payoff }
 import ./cast
 import ./personality { Memory, Personality }
-import ./plain { Round }
+import ./plain { Round, Score }
+import ./rulebook { has_slipped, intention, match_candy, swap_seen }
 import ./tables { goblin_name }
 import ./village { Generation, Setup }
 
 // Returns a match as `me` saw it, whichever of the two was its host.
 fn rounds_between(setup: Setup, generation: Generation, me: Size, other: Size) -> List<Round> {
-  require me != other
+  require me != other, max(me, other) < generation.goblins.size
+  spec counted = setup.tournament(generation.number, generation.goblins)
+  claim result.size == setup.rounds
+  claim every at, round in result { round.made == swap_seen(counted, me, other, at) }
+
+  // It comes to what each of the two was paid for it.
+  claim plain.score(result).mine == match_candy(counted, me, other)
+  claim plain.score(result).theirs == match_candy(counted, other, me)
+
+  // A rule is shown for what its goblin really remembered, and "oops!" for a real accident.
+  claim every at, round in result {
+    Round { memory, meant, made } = round
+    memory == Memory { last: result.get(at - 1)?.made, before_last: result.get(at - 2)?.made }
+      and meant.mine == intention(counted, me, memory)
+      and meant.theirs == intention(counted, other, memory.mirrored())
+      and (made.mine != meant.mine) == has_slipped(counted, me, other, at)
+      and (made.theirs != meant.theirs) == has_slipped(counted, other, me, at)
+  }
 
   tournament = setup.tournament(generation.number, generation.goblins)
   rounds = plain.play_match(tournament, Pair { host: min(me, other), guest: max(me, other) })
   if me < other { rounds } else { rounds.map(round => round.mirrored()) }
 }
 
+// Returns each goblin that `me` met, with the score of their match.
+fn scores_of(setup: Setup, generation: Generation, me: Size) -> List<(Size, Score)> {
+  require me < generation.goblins.size
+  proved require setup.has_counted(generation)
+  claim result.size == generation.goblins.size - 1
+  claim every at, met in result {
+    met.0 == if at < me { at } else { at + 1 }
+  }
+
+  claim result.sum(met => met.1.mine) == generation.ledger.candy[me]
+
+  spec counted = setup.tournament(generation.number, generation.goblins)
+  var scores = List<(Size, Score)>()
+  for other in 0..generation.goblins.size {
+    invariant scores.size == other - Int(me < other)
+    invariant scores.sum(met => met.1.mine)
+      == range_list(0, other).sum(earlier => match_candy(counted, me, earlier))
+
+    if other == me { continue }
+    scores.push((other, plain.score(rounds_between(setup, generation, me, other))))
+  }
+
+  scores
+}
+
 // Lists one goblin's matches, and sets their sum beside what the village counted.
 pub fn matches(setup: Setup, generation: Generation, me: Size) -> Text {
+  proved require setup.has_counted(generation)
+
   var rows: List<List<Text>> = [["Against", "My candy", "Their candy"]], total = 0
-  for other in 0..generation.goblins.size {
-    if other == me { continue }
-    score = plain.score(rounds_between(setup, generation, me, other))
+  for (other, score) in scores_of(setup, generation, me) {
     rows.push([goblin_name(setup, generation, other), "{score.mine}", "{score.theirs}"])
     total += score.mine
   }

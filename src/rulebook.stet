@@ -54,6 +54,17 @@ pub spec fn swap_seen(tournament: Tournament, me: Int, other: Int, round: Int) -
   }
 }
 
+// Whether `me` has an accident in this round of its match with `other`.
+pub spec fn has_slipped(tournament: Tournament, me: Int, other: Int, round: Int) -> Bool {
+  require is_match(tournament, min(me, other), max(me, other))
+
+  if me < other {
+    tournament.luck.goes_wrong(me, other, round, :host)
+  } else {
+    tournament.luck.goes_wrong(other, me, round, :guest)
+  }
+}
+
 pub spec fn candy_for(swap: Swap) -> Int { payoff(swap.mine, swap.theirs) }
 pub spec fn shares_in(swap: Swap) -> Int { Int(swap.mine == :share) + Int(swap.theirs == :share) }
 
