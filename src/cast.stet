@@ -3,7 +3,7 @@ must only panic explicitly
 
 import unicode
 import ./candy { Move }
-import ./personality { Clue, Condition, Personality, Rule, When, Who, possible_memories }
+import ./personality { Clue, Condition, Memory, Personality, Rule, When, Who, possible_memories }
 
 const starter_bytes: [u8] = embed "starters.txt"
 
@@ -144,8 +144,15 @@ fn parse_clue(text: Str) -> Clue? {
   Clue { who, move, when }
 }
 
+// Whether a rule with this condition is the first that fits.
+spec fn decides(condition: Condition, above: [Rule], memory: Memory) -> Bool {
+  condition.fits(memory) and every rule in above { not rule.condition.fits(memory) }
+}
+
 // A rule that can never decide a move isn't what its writer meant, so it counts as a mistake.
 fn require_useful(condition: Condition, above: [Rule]) {
+  claim succeeds == any memory in possible_memories { decides(condition, above, memory) }
+
   fitting = possible_memories.filter(memory => condition.fits(memory))
   if fitting.is_empty() { fail Problem.impossible_rule }
   if fitting.all(memory => above.any(rule => rule.condition.fits(memory))) {

@@ -1,3 +1,5 @@
+import sim
+
 test "the starters can be read" {
   expect starters().map(goblin => goblin.name).join(" ")
     == "Sunny Grabber Copycat Patience Grudge Switcher Sneak Wary Trickster"
@@ -32,10 +34,13 @@ test "each mistake names its line" {
     ("goblin A\notherwise: steal", 2, :bad_move),
     ("goblin A\nif: share", 2, :bad_clue),
     ("goblin A\nif they cheat: share", 2, :bad_clue),
+    ("goblin A\nif we cheated: share", 2, :bad_clue),
     ("goblin A\nif they cheated and: share", 2, :bad_clue),
     ("goblin A\nif they cheated or I cheated: share", 2, :bad_clue),
     ("goblin A\nif I cheated and I shared twice: share", 2, :impossible_rule),
     ("goblin A\nif they cheated: cheat\nif they cheated twice: share", 3, :hidden_rule),
+    ("goblin A\nat first: cheat\nat first: share", 3, :hidden_rule),
+    ("goblin A\nif I shared: cheat\nif I cheated: share\nif they shared: share", 4, :hidden_rule),
     ("goblin A\notherwise: share\n\nat first: cheat", 4, :after_otherwise),
     ("\ngoblin A\nat first: cheat", 2, :no_otherwise),
     ("goblin A\ngoblin B\notherwise: share", 1, :no_otherwise),
@@ -61,6 +66,56 @@ test "a rule that's written out reads back the same" (first: Clue, second: Clue?
   } else {
     expect parse(text) fails Mistake { line: 2, problem: :impossible_rule }
   }
+}
+
+// Returns a goblin that has those of these rules which it could ever use.
+fn goblin_with(name: Str, rules: [(Clues, Move)], otherwise: Move) -> Personality {
+  var goblin = Personality { name, rules: [], otherwise }
+  for (clues, move) in rules {
+    condition: Condition = if clues.is_empty() { :at_first } else { :all_of(clues) }
+    if possible_memories.any(memory => condition.fits(memory) and goblin.rule_for(memory) is none) {
+      goblin.rules.push(Rule { condition, move })
+    }
+  }
+
+  goblin
+}
+
+// Writes a file in an untidy hand, with a blank line or a comment before each line that counts.
+fn lines_for(goblins: [Personality]) -> List<Text> {
+  var lines = List<Text>()
+  for goblin in goblins {
+    lines.push("{sim.one_of(["goblin", "Goblin"])} {goblin.name}{sim.one_of(["", ":"])}")
+    for rule in goblin.rules {
+      line = "{condition_text(rule.condition)}: {rule.move}"
+      lines.push(sim.one_of([line, line.upper_ascii(), line.replace(" ", " \t")]))
+    }
+
+    lines.push("  otherwise: {goblin.otherwise}{sim.one_of(["", " # at first: cheat"])}")
+  }
+
+  lines.flat_map(line => [sim.one_of(["", " ", "# goblin Ghost"]), line])
+}
+
+type Clues = List<Clue> where it.size <= 4
+type Class = List<(List<(Clues, Move)>, Move)> where 1 <= it.size <= 4
+
+test "a whole file reads back as it was written, and a typo is found on its line" (class: Class) {
+  goblins = List.filled_by(class.size, at => goblin_with("Gob{at}", class[at].0, class[at].1))
+  var lines = lines_for(goblins)
+  ending = sim.one_of(["\n", "\r\n"])
+  expect parse(lines.join(ending)) == goblins
+
+  line = 2 * (1 + Sim.below(lines.size / 2))
+  lines[line - 1] = "{lines[line - 1].cut('#').0} oops"
+  problem: Problem = if lines[line - 1].contains("oblin") { :bad_name } else { :bad_move }
+  expect parse(lines.join(ending)) fails Mistake { line, problem }
+}
+
+test "a rule keeps all four of its clues" {
+  asked = "if I shared and they cheated and I cheated two rounds ago and they shared two rounds ago"
+  goblins = parse("goblin A\n{asked}: cheat\notherwise: share")
+  expect condition_text(goblins[0].rules[0].condition) == asked
 }
 
 test "a damaged file is read or refused at one of its lines" (position: u16, byte: u8?) {
