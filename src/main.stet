@@ -85,6 +85,13 @@ fn read_cast(files: [cli.File]) -> List<Personality> {
 }
 
 fn Options.setup(self, files: [cli.File]) -> Setup {
+  claim if succeeds {
+    result.founders.size == @goblins
+      and (result.rounds, result.turnover, result.seed) == (@rounds, @turnover, @seed)
+      and result.chance == accidents.chance_of(@accidents)
+      and (result.engine == :plain) == @plain
+  }
+
   core_count = if @plain { 1 } else { cores.count() }
   fast.wake_cores(@goblins, @rounds, core_count)
 

@@ -102,6 +102,10 @@ test "settings that make no sense are refused" with scenarios {
       ("--accidents nan", "--accidents"),
       ("--turnover 51", "from 0 to 50"),
       ("--goblins 4000000000", "too much candy"),
+      ("--start Sunny=1 --start sunny=2", "names sunny twice"),
+      ("--start Sunny=201", "more goblins than --goblins allows"),
+      ("kind --start Kind=199", "have to add up to --goblins"),
+      ("--goblins 8", "aren't enough goblins"),
     ] {
       result = run_command("history {option}")
       expect result.exit_code == 2 and result.stdout == "" and result.stderr.contains(message)

@@ -77,6 +77,9 @@ fn Setup.play(self, edit arena: Arena, number: Size, take goblins: List<Size>) -
   claim arena.is_for(@cast)
   claim result.number == number and result.goblins == goblins and @has_counted(result)
 
+  // The engines' answers are the same, so no test could tell if the wrong one played.
+  claim if @engine == :plain { Arena.play never called } else { plain.play never called }
+
   tournament = @tournament(number, goblins)
   ledger = match @engine {
     :fast => arena.play(tournament)
