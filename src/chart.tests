@@ -52,3 +52,10 @@ test "high trust is green, and low trust is red" {
   bottom = drawing([90, 10], has_color: true)[10]
   expect bottom.contains("│\u{1b}[32m█") and bottom.ends_with("\u{1b}[31m█\u{1b}[0m│")
 }
+
+test trust_color {
+  39.9 => :red
+  40.0 => :yellow
+  59.9 => :yellow
+  60.0 => :green
+}

@@ -62,3 +62,16 @@ test "the printed moves account for all of a goblin's candy" (
   expect total == generation.ledger.candy[me]
   expect listing.ends_with("These add up to {total}, and the village counted {total}.\n")
 }
+
+test "a match is printed with the same rules and moves from either side" (
+  seed: u64,
+  me: Goblin,
+  other: Goblin,
+) {
+  if me == other { return }
+  setup = village(1 << 30, seed, 6)
+  generation = setup.generation(2)
+  theirs = cells(one_match(setup, generation, other, me), 6)
+  expect cells(one_match(setup, generation, me, other), 6)
+    == theirs.map(row => row[..1] + row[4..] + row[1..4])
+}
