@@ -143,7 +143,7 @@ pub simd fn Dice.roll(
   batches = (2 * rounds).ceil_div(batch_moves)
   var queued: Size = 0, ties: u64 = 0
   for batch in 0..batches {
-    invariant @move_salts == job.salts and @salted == (start, rounds) and queued <= queue_limit
+    // The last batch's ties are only held so far, and those of the batches before it are queued.
     invariant job.is_queued(self, queued, board, max(batch - 1, 0) * batch_strips)
     invariant batch == 0 or job.is_held(@last_ties, ties, board, batch - 1)
 
@@ -155,8 +155,6 @@ pub simd fn Dice.roll(
     }
 
     ties = hold(rolls, batch, edit @last_ties, edit board)
-    prove job.is_queued(self, queued, board, batch * batch_strips)
-    prove job.is_held(@last_ties, ties, board, batch)
     if queued > queue_limit {
       @settle_queue(queued, chance, edit board, proof_only(job), proof_only(batch * batch_strips))
       queued = 0
@@ -316,8 +314,6 @@ inline fn hold(
 
   var ties: u64 = 0
   for row in 0..batch_moves {
-    invariant is_stored(rolls, row, batch, last_ties, ties, board, old board)
-
     store(edit board.words, (batch * batch_moves + row) * tile_strips, rolls[row].below)
     store(edit last_ties, row * tile_strips, rolls[row].tied)
     ties |= u64(masks.bitmask_x16(k => rolls[row].tied[k] != 0)) << (row * tile_strips)
@@ -371,9 +367,6 @@ inline fn Dice.queue_ties(
   for extra in 0..usual_ties {
     invariant left.count_ones() == max(ties.count_ones() - extra, 0)
     invariant job.is_queuing(self, queued + min(extra, ties.count_ones()), board, batch, left)
-    invariant @move_salts == old @move_salts
-      and @salted == old @salted
-      and @last_ties == old @last_ties
 
     proof clearing_a_bit_leaves_one_fewer(left)
     @queue_strip(keys, queued + extra, batch * batch_strips + masks.first_set_bit(left))
@@ -383,9 +376,6 @@ inline fn Dice.queue_ties(
   for extra in usual_ties..ties.count_ones() {
     invariant left.count_ones() == max(ties.count_ones() - extra, 0)
     invariant job.is_queuing(self, queued + min(extra, ties.count_ones()), board, batch, left)
-    invariant @move_salts == old @move_salts
-      and @salted == old @salted
-      and @last_ties == old @last_ties
 
     proof clearing_a_bit_leaves_one_fewer(left)
     @queue_strip(keys, queued + extra, batch * batch_strips + masks.first_set_bit(left))
@@ -444,10 +434,6 @@ inline fn Dice.settle_queue(
   }
 
   for at in 0..queued {
-    invariant every place in places..board.words.size {
-      board.words[place] == (old board).words[place]
-    }
-
     invariant every later in at..queued {
       job.awaits(
         @queued_places[later],

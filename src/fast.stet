@@ -84,11 +84,6 @@ pub fn Arena.play(edit self, tournament: Tournament) -> Ledger {
 
   book = Playbook.new(@habits, tournament.goblins)
   @parts.parallel_each((at, edit part) => {
-    invariant @parts.size == old @parts.size
-    invariant every i, each in @parts {
-      each.start == (old @parts)[i].start and each.tile_count == (old @parts)[i].tile_count
-    }
-
     invariant every done in 0..at { @parts[done].is_played(tournament) }
 
     // The scratch space is made here, so that it starts in the cache of the core that uses it.
@@ -109,17 +104,11 @@ simd fn Arena.add_up(self, tournament: ProofOnly<Tournament>) -> Ledger {
 
   var candy = List.filled(@goblins, 0), shares = 0
   for at, part in @parts {
-    invariant candy.size == @goblins
     invariant every goblin in 0..@goblins {
       candy[goblin] == Account.candy(goblin).between(tournament, 0, end_of(@parts, at))
     }
 
     invariant shares == Account.shares.between(tournament, 0, end_of(@parts, at))
-
-    prove every goblin in 0..part.ledger.candy.size - empty_seats {
-      part.ledger.candy[empty_seats + goblin]
-        == Account.candy(goblin).between(tournament, end_of(@parts, at), end_of(@parts, at + 1))
-    }
 
     earned = part.ledger.candy[empty_seats..empty_seats + @goblins]
     for goblin in 0..@goblins { candy[goblin] += earned[goblin] }
@@ -127,6 +116,8 @@ simd fn Arena.add_up(self, tournament: ProofOnly<Tournament>) -> Ledger {
   }
 
   proof line_has_every_match(:shares, tournament, end_of(@parts, @parts.size))
+
+  // The parts cover the whole line, and that has each of a goblin's matches once.
   prove every goblin in 0..@goblins { candy[goblin] == total_candy(tournament, goblin) } by {
     line_has_every_match(:candy(goblin), tournament, end_of(@parts, @parts.size))
   }
@@ -156,7 +147,6 @@ simd fn Part.play(
   @ledger.candy.fill(0)
   var shares = 0, cursor = copy @start
   for _done in 0..@tile_count {
-    invariant cursor.goblins == tournament.goblins.size
     invariant cursor.position() == @start.position() + _done * tile_strips
     invariant every account: Account {
       if account.exists(@ledger.candy.size - empty_seats) {
@@ -203,11 +193,15 @@ inline fn Tile.play(
   var memories = Memories {}, shares = 0
   spec var played = 0
   for start in 0..tournament.rounds by stretch_rounds {
+    // `start` can overshoot the end of the match, so `played` counts its rounds.
     invariant played == min(start, tournament.rounds) and candy.size == old candy.size
+
+    // Memories carry over from one stretch to the next.
     invariant start == 0 or start >= tournament.rounds or every band: Band {
       if cursor.is_band(band) { remember(memories, tournament, band, start) }
     }
 
+    // Just the rounds so far have been paid for.
     invariant every account: Account {
       if account.exists(candy.size - empty_seats) {
         account.balance(candy, shares)
@@ -260,13 +254,6 @@ inline fn pay_tile(
   var shares = 0
   for at in 0..cursor.band_count() {
     invariant have_same_rounds(board, old board, rounds) and candy.size == old candy.size
-    invariant every account: Account {
-      if account.exists(candy.size - empty_seats) {
-        account.balance(candy, shares) - account.balance(old candy, 0)
-          == account.tile_credit(tournament, cursor, at, start + rounds)
-            - account.tile_credit(tournament, cursor, at, start)
-      }
-    }
 
     shares += pay_band(tournament, cursor.band(at), rounds, edit board, edit candy, start)
   }
@@ -304,12 +291,6 @@ inline fn pay_band(
   }
 
   shares = tally.pay(edit board, rounds, band, playing, edit candy)
-  prove every account: Account {
-    if account.exists(candy.size - empty_seats) {
-      account.balance(candy, shares) - account.balance(old candy, 0)
-        == account.payment(played, band)
-    }
-  }
 
   shares
 }

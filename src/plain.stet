@@ -30,17 +30,11 @@ pub fn play_match(tournament: Tournament, pair: Pair) -> List<Round> {
   guest = tournament.cast[tournament.goblins[pair.guest]]
   var rounds = List<Round>(), memory = Memory {}
   for at in 0..tournament.rounds {
-    invariant rounds.size == at
     invariant if at >= 1 { memory.last == rounds[at - 1].made } else { memory.last is none }
     invariant if at >= 2 {
       memory.before_last == rounds[at - 2].made
     } else {
       memory.before_last is none
-    }
-
-    invariant every done in 0..at { is_by_the_rules(tournament, pair, rounds, done) }
-    invariant every done, round in rounds {
-      round.made == swap_in(tournament, pair.host, pair.guest, done)
     }
 
     meant = Swap { mine: host.choose(memory), theirs: guest.choose(memory.mirrored()) }
@@ -132,7 +126,6 @@ pub fn play(tournament: Tournament) -> Ledger {
   spec size = tournament.goblins.size
   var ledger = Ledger { candy: List.filled(tournament.goblins.size, 0) }
   for host in 0..tournament.goblins.size {
-    invariant ledger.candy.size == size
     invariant every me in 0..size {
       ledger.candy[me] == candy_from(tournament, me, if me < host { size } else { host })
     }
@@ -142,7 +135,6 @@ pub fn play(tournament: Tournament) -> Ledger {
 
     spec shares_before = ledger.shares
     for guest in host + 1..tournament.goblins.size {
-      invariant ledger.candy.size == size
       invariant every me in 0..size {
         met = if me < host { size } else if me == host { guest } else { host + Int(me < guest) }
         ledger.candy[me] == candy_from(tournament, me, met)

@@ -117,7 +117,7 @@ inline fn add_twos(edit rows: [Lanes; 8], twos: [Lanes; 4]) {
   second_fours = add_two(edit rows[1], twos[2], twos[3])
   var carry = add_two(edit rows[2], first_fours, second_fours)
   for digit in 3..count_digits {
-    invariant rows[count_digits] == no_lanes
+    // What isn't in the rows yet is in the carry.
     invariant every k in 0..tile_strips {
       every place in 0..strip_size {
         number_in(rows, k, place) + (if has_bit32(carry[k], place) { 1 << digit } else { 0 })
@@ -203,8 +203,6 @@ inline fn pair_at(counts: Counts, place: Size) -> Lanes {
   require place < half_strip
   claim every k in 0..tile_strips {
     result[k] == packed(count_at(counts, k, place), count_at(counts, k, place + half_strip))
-  } by {
-    pair_has_two_bytes(counts[place % 8][k], place / 8)
   }
 
   lanes_of(k => (counts[place % 8][k] >> (place / 8 * 8)) & 0x00ff_00ff)
@@ -334,7 +332,6 @@ pub inline fn pay(
       and first_of(shared[k]) + second_of(shared[k]) == played.hosted(:shares, k, 0, strip_size)
   } by {
     halves_add_up(played, :host, k)
-    halves_add_up(played, :shares, k)
   }
 
   pay_hosts(
@@ -346,11 +343,7 @@ pub inline fn pay(
   pay_guests(edit candy, band.first_guest(), sums.near, sums.far, proof_only(played))
 
   var shares: u32 = 0
-  for k in 0..tile_strips {
-    invariant shares == range_list(0, k).sum(done => played.hosted(:shares, done, 0, strip_size))
-
-    shares += first_of(shared[k]) + second_of(shared[k])
-  }
+  for k in 0..tile_strips { shares += first_of(shared[k]) + second_of(shared[k]) }
 
   shares
 }
@@ -375,8 +368,6 @@ inline fn count_cheats(edit board: Board, rounds: Size, playing: Lanes) -> Cheat
 
   groups = rounds.ceil_div(group_rounds)
   for unplayed in rounds..groups * group_rounds {
-    invariant have_same_rounds(board, old board, rounds) and is_clear(board, rounds, unplayed)
-
     board.set(unplayed, :host, no_lanes)
     board.set(unplayed, :guest, no_lanes)
   }
@@ -462,11 +453,6 @@ inline fn add_guests(
   claim are_guests_totals(near, far, played, place + 1)
 
   moved = lanes_of(k => earned[(k + tile_strips - place) % tile_strips])
-  prove every k in 0..tile_strips {
-    (if k >= place { moved[k] } else { 0 }) == played.pair(:guest, k - place, place)
-      and (if k < place { moved[k] } else { 0 })
-        == played.pair(:guest, k + tile_strips - place, place)
-  }
 
   near = lanes_of(k => near[k] +% (if k >= place { moved[k] } else { 0 }))
   far = lanes_of(k => far[k] +% (if k < place { moved[k] } else { 0 }))

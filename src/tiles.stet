@@ -70,8 +70,6 @@ pub fn count(goblins: Size) -> Size {
   claim result == line_size(goblins).ceil_div(tile_strips)
   claim every guest in 0..goblins {
     every host in 0..guest { tile_of(host, guest, goblins) < result }
-  } by {
-    strips_are_in_order((guest - host - 1) / strip_size + 1, goblins.ceil_div(strip_size), goblins)
   }
 
   strips = goblins.ceil_div(strip_size)
@@ -104,8 +102,6 @@ pub fn Cursor.skip(edit self, tiles: Size) {
 
   @host += tiles * tile_strips
   while 0 < hosts_with(@strip, @goblins) <= @host {
-    invariant strips_before(@strip, @goblins) + @host == (old self).position() + tiles * tile_strips
-
     @host -= hosts_with(@strip, @goblins)
     @strip += 1
   }
@@ -162,8 +158,6 @@ pub proof fn tiles_have_each_pair_once(cursor: Cursor, tile: Int, host: Int, gue
   strip = (guest - host - 1) / strip_size
   strips_are_in_order(strip + 1, cursor.strip, cursor.goblins)
   strips_are_in_order(cursor.strip + 2, strip, cursor.goblins)
-  unfold strips_before(cursor.strip + 2, cursor.goblins) 2
-  unfold strips_before(strip + 1, cursor.goblins)
 }
 
 pub proof fn strips_are_in_order(earlier: Int, later: Int, goblins: Int) {

@@ -95,9 +95,6 @@ fn Setup.after(self, edit arena: Arena, parents: Generation) -> Generation uses 
   claim arena.is_for(@cast) and @has_generation(parents.number + 1, result)
 
   goblins = succession.pass_on(parents.goblins, parents.ledger.candy, @ranking(parents), @turnover)
-  prove are_heirs(goblins, parents, @seed, @turnover) by {
-    unfold are_heirs(goblins, parents, @seed, @turnover)
-  }
 
   @play(edit arena, parents.number + 1, goblins)
 }
@@ -110,7 +107,7 @@ fn Setup.play_through(self, last: Int, visit: fn(Generation)) -> Generation {
   var generation = @play(edit arena, 1, @founders)
   visit(generation)
   while generation.number < last {
-    invariant arena.is_for(@cast) and 1 <= generation.number <= last
+    // Each generation comes of the one before, back to the founders.
     invariant @has_generation(generation.number, generation)
 
     generation = @after(edit arena, generation)
@@ -166,11 +163,7 @@ pub fn Setup.history(self, generations: Int) -> List<Census> uses nothing {
   claim every at, census in result { @has_census(at + 1, census) }
 
   var history = List<Census>()
-  _ = @play_through(generations, generation => {
-    invariant every at, census in history { @has_census(at + 1, census) }
-
-    history.push(@census(generation))
-  })
+  _ = @play_through(generations, generation => history.push(@census(generation)))
 
   history
 }

@@ -279,8 +279,6 @@ proof fn job_is_done(job: Job, board: Board, start: Int, rounds: Int) {
     }
   } by {
     place = (2 * round + Int(side)) * tile_strips + k
-    prove place / tile_strips == 2 * round + Int(side) and place % tile_strips == k
-    prove job.salts[2 * round + Int(side)] == salt_of(accidents.move_salt(start + round, side))
     lanes_roll_alone(
       0,
       job.playing[k],

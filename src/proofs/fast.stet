@@ -143,10 +143,6 @@ proof fn lane_plays_the_match(
 
   if played > 0 {
     lane_plays_the_match(stretch, k, place, tournament, host, guest, start, rounds, played - 1)
-    memory = memory_in(tournament, host, guest, start + played - 1)
-    prove memory.is_possible() and memory.mirrored().is_possible()
-    unfold stretch.memory(played, k, place)
-    unfold swap_in(tournament, host, guest, start + played - 1)
   }
 }
 

@@ -143,12 +143,6 @@ spec fn packed(first: Int, second: Int) -> Int { first + 0x1_0000 * second }
 
 const most_in_a_pair = stretch_rounds * 0x1_0001
 
-proof fn pair_has_two_bytes(word: u32, byte: Int) {
-  require 0 <= byte < 2
-  claim (word >> (byte * 8)) & 0x00ff_00ff
-    == packed(byte_in(word, byte), byte_in(word, byte + 2)) by bits
-}
-
 proof fn two_bits_make_a_pair(word: u32, place: Int) {
   require 0 <= place < half_strip
   claim (word >> place) & 0x0001_0001
@@ -213,14 +207,12 @@ proof fn counts_give_sum(board: Board, stake: Stake, rounds: Int, k: Int, place:
   require 0 <= rounds <= stretch_rounds, 0 <= k < tile_strips
   decreases rounds
   claim range_list(0, rounds).sum(round => stake.in_round(board.swap(round, k, place)))
-      == stake.worth(
-        rounds,
-        times(board, :host, rounds, k, place),
-        times(board, :guest, rounds, k, place),
-        times(board, :both, rounds, k, place),
-      ) by {
-    cases stake
-  }
+    == stake.worth(
+      rounds,
+      times(board, :host, rounds, k, place),
+      times(board, :guest, rounds, k, place),
+      times(board, :both, rounds, k, place),
+    )
 
   if rounds > 0 { counts_give_sum(board, stake, rounds - 1, k, place) }
 }
@@ -238,7 +230,6 @@ proof fn counts_give_value(played: Played, k: Int, place: Int) {
     played.value(stake, k, place) == played.worth(stake, k, place)
   } by {
     counts_give_sum(played.board, stake, played.rounds, k, place)
-    unfold played.value(stake, k, place)
   }
 }
 
@@ -336,8 +327,4 @@ proof fn guest_is_paid(near: Lanes, far: Lanes, played: Played, guest: Int) {
     played.visited(guest - half_strip, 0, half_strip),
     played.visited(guest, half_strip, strip_size),
   )
-  prove played.visited(guest, 0, strip_size)
-    == played.visited(guest, 0, half_strip) + played.visited(guest, half_strip, strip_size)
-  prove 0 <= guest < 32 or played.visited(guest, 0, half_strip) == 0
-  prove 16 <= guest < 48 or played.visited(guest, half_strip, strip_size) == 0
 }

@@ -112,8 +112,6 @@ spec fn Account.tile_credit(
 proof fn no_rounds_add_nothing(account: Account, tournament: Tournament, strip: Int, hosts: Int) {
   about account.credit(tournament, strip, hosts, 0)
   claim account.credit(tournament, strip, hosts, 0) == 0
-
-  unfold account.credit(tournament, strip, hosts, 0)
 }
 
 // Whether `played` has the band's matches, from round `start`.
@@ -240,8 +238,6 @@ proof fn one_more_host(tournament: Tournament, strip: Int, host: Int, rounds: In
   claim strips_shares(tournament, strip, 0, host + 1, rounds)
     == strips_shares(tournament, strip, 0, host, rounds)
       + strip_value(tournament, :shares, strip, host, rounds)
-
-  prove host >= 0 or strip_value(tournament, :shares, strip, host, rounds) == 0
 }
 
 // What `tally.pay` adds to an account.
@@ -267,10 +263,6 @@ proof fn band_is_paid(
     == account.band_credit(tournament, band.strip, first, end)
       - account.band_credit(tournament, band.strip, first, start)
 
-  unfold account.credit(tournament, band.strip, first, start)
-  unfold account.credit(tournament, band.strip, first, end)
-  unfold account.credit(tournament, band.strip, first + tile_strips, start)
-  unfold account.credit(tournament, band.strip, first + tile_strips, end)
   if account is :candy(goblin) {
     host_is_paid(played, tournament, band, start, :host, goblin - first)
     guest_is_paid(played, tournament, band, start, goblin)
@@ -318,14 +310,7 @@ proof fn absent_hosts_add_nothing(
       == account.credit(tournament, strip, size, rounds)
   }
 
-  unfold account.credit(tournament, strip, hosts, rounds)
-  unfold account.credit(tournament, strip, size, rounds)
-  if account is :candy(goblin) {
-    empty_strip_is_worthless(tournament, :host, strip, goblin)
-  } else {
-    later_hosts_add_no_shares(tournament, strip, hosts)
-    later_hosts_add_no_shares(tournament, strip, size)
-  }
+  if account is :shares { later_hosts_add_no_shares(tournament, strip, hosts) }
 }
 
 proof fn empty_strip_is_worthless(tournament: Tournament, stake: Stake, strip: Int, host: Int) {
@@ -374,8 +359,6 @@ proof fn tile_adds_its_strips(
     absent_hosts_add_nothing(account, tournament, strip, hosts + tile_strips)
     strips_are_in_order(strips, cursor.strip, size)
     strips_are_in_order(cursor.strip + 2, strip, size)
-    unfold strips_before(cursor.strip + 2, size) 2
-    unfold strips_before(strips, size)
   }
 }
 
@@ -388,23 +371,13 @@ proof fn tile_moves_the_line_on(account: Account, tournament: Tournament, cursor
   tile_adds_its_strips(account, tournament, cursor, cursor.goblins.ceil_div(strip_size))
   absent_hosts_add_nothing(account, tournament, cursor.strip, cursor.host)
   absent_hosts_add_nothing(account, tournament, cursor.strip, cursor.host + tile_strips)
-  unfold account.up_to(tournament, cursor.position() + tile_strips)
-  unfold account.up_to(tournament, cursor.position())
 }
 
 proof fn line_starts_empty(account: Account, tournament: Tournament, strips: Int) {
   decreases strips
   claim account.line_credit(tournament, strips, 0) == 0
 
-  if strips > 0 {
-    line_starts_empty(account, tournament, strips - 1)
-    absent_hosts_add_nothing(
-      account,
-      tournament,
-      strips - 1,
-      -strips_before(strips - 1, tournament.goblins.size),
-    )
-  }
+  if strips > 0 { line_starts_empty(account, tournament, strips - 1) }
 }
 
 // The rulebook's numbers, for just the matches between goblins who are at most `reach` apart.
@@ -468,7 +441,6 @@ proof fn strips_reach_further(account: Account, tournament: Tournament, strip: I
   claim account.credit(tournament, strip, size, tournament.rounds)
     == account.within(tournament, reach + strip_size) - account.within(tournament, reach)
 
-  unfold account.credit(tournament, strip, size, tournament.rounds)
   if account is :candy(goblin) {
     places_reach_further(tournament, goblin, strip, strip_size)
   } else {
@@ -520,8 +492,6 @@ proof fn line_has_every_match(account: Account, tournament: Tournament, end: Int
   claim account.up_to(tournament, end) - account.up_to(tournament, 0) == account.total(tournament)
 
   strips = tournament.goblins.size.ceil_div(strip_size)
-  unfold account.up_to(tournament, end)
-  unfold account.up_to(tournament, 0)
   line_starts_empty(account, tournament, strips)
   whole_strips_reach(account, tournament, strips, end)
   if account is :candy(goblin) {
