@@ -90,22 +90,42 @@ functions get a version for AVX-512, and a small edit can change its mind. So af
 
 ## What's proved, and what's only tested
 
+src/rulebook.stet says what a tournament comes to: every pair meets once, each goblin chooses from
+the moves made in the last two rounds, an accident turns a move into its opposite, and a goblin's
+candy is the sum of its payoffs. Read that first, since the main proofs are about it.
+
 Proved:
-- A goblin means to make the move of its first rule that fits, or else its `otherwise`.
-- In a plain match, which is what a replay shows, each goblin remembers the moves made in the last
-  two rounds, chooses by its personality, and does the opposite exactly when it has an accident.
-- A plain match's score is the sum of the payoffs for the moves made.
+- The vector version and the plain one both give exactly the rulebook's candy and count of shares,
+  for any personalities, size and number of cores, whatever earlier generations left behind.
+- The same personalities, settings and seed give the same history, with or without `--plain`, and a
+  generation that's reached again is the one in that history. `--plain` never plays with vectors.
+  The code that plays a history can't reach a clock, a file or any randomness but the seed's.
+- A replay has the moves and accidents of the match that was counted, from either side. A goblin's
+  replayed matches, one with each other goblin, add up to its candy.
+- A goblin means to make the move of its first rule that fits, or else its `otherwise`. Each clue
+  means what "Write a goblin" says, and only its own words give it. A rule is refused as useless
+  exactly when it could never decide a move.
+- The first generation has `--goblins` goblins. Each `--start` is met, and the other personalities
+  share the rest evenly, with at least one each. It's only refused if that can't be done, or if
+  `--start` names a personality twice.
+- The ranking lists each goblin once, from richest to poorest. Within the turnover, each of the
+  poorest copies the goblin as far from the top, if that one earned more. Nobody else copies anyone,
+  and the village keeps its size.
 - Cheating pays more in any one round, but nothing earns a pair as much as sharing.
-- When personalities are passed on, the village keeps its size, and each goblin keeps its
-  personality or gets that of a goblin who earned more. The ranking runs from richest to poorest.
-- The code that plays a history can't reach a clock, a file or any randomness but the seed's.
+
+Where the proofs stop:
+- They cover runs that finish. Some indexes, sums and sizes are checked at run time, where a failure
+  would stop the program. That none does is only tested.
+- They end at the numbers, before those are printed.
+- The rulebook shares the payoff table, the random digits behind accidents, and the picking of each
+  generation's luck with the code. A slip there would change both.
+- They trust Stet's compiler and libraries, and that parallel work has a plain loop's result. So
+  test/run.sh and slow/lesson.sh also compare the built program with `--plain`.
 
 Only tested:
-- That the vector version gives exactly the plain one's candy and trust. It's compared on random
-  personalities, at the edges of its tiles, for different numbers of cores, and on whole lessons by
-  slow/lesson.sh.
-- That every pair meets once, that matches add up to the right totals, and exactly who copies whom.
-  These are compared with a separate model of the whole village.
-- Reading personality files, what each clue means, and dealing the first generation.
-- That accidents and lots are fair, and that a seed's history is the same on every run.
-- All that's printed, including that a replay's moves account for the candy that was counted.
+- Those shared parts. Whole histories are compared with a separate model of the village, which has
+  its own payoffs, and one lesson's history is pinned by a checksum.
+- That accidents and lots are fair, and that a percentage becomes the right chance.
+- Reading the command line, cutting a file into goblins, rules and clues, matching names, and naming
+  the line of a mistake. That includes handing the right rules and `--start` to the proved parts.
+- All that's printed: the chart, trust as a percentage, the tables and the replays.
