@@ -21,6 +21,15 @@ test "case, spacing, comments and a Windows editor make no difference" {
   expect parse(text) == [Personality { name: "Zoë", rules, otherwise: :share }]
 }
 
+test "a comment ends with its line, whichever character ends that" {
+  ending = each("\u{2028}", "\r")
+  copycat = "goblin Copycat # does what you did{ending}if they cheated: cheat\notherwise: share"
+  expect parse(copycat) == [starters()[2]]
+
+  two = "goblin A\notherwise: share # nice{ending}goblin B{ending}otherwise: cheat"
+  expect parse(two).map(goblin => goblin.name) == ["A", "B"]
+}
+
 test "each mistake names its line" {
   (text, line, problem): (Str, Int, Problem) = each(
     ("otherwise: share", 1, :no_goblin),
