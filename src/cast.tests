@@ -90,7 +90,8 @@ fn goblin_with(name: Str, rules: [(Clues, Move)], otherwise: Move) -> Personalit
   goblin
 }
 
-// Writes a file in an untidy hand, with a blank line or a comment before each line that counts.
+// Writes a file in an untidy hand. Before each line that counts is a blank line or a comment, and
+// any line may end in a comment.
 fn lines_for(goblins: [Personality]) -> List<Text> {
   var lines = List<Text>()
   for goblin in goblins {
@@ -100,10 +101,36 @@ fn lines_for(goblins: [Personality]) -> List<Text> {
       lines.push(sim.one_of([line, line.upper_ascii(), line.replace(" ", " \t")]))
     }
 
-    lines.push("  otherwise: {goblin.otherwise}{sim.one_of(["", " # at first: cheat"])}")
+    lines.push("  otherwise: {goblin.otherwise}")
   }
 
-  lines.flat_map(line => [sim.one_of(["", " ", "# goblin Ghost"]), line])
+  lines.flat_map(line => {
+    [sim.one_of(["", " ", "# goblin Ghost"]), "{line}{sim.one_of(["", " # at first: cheat"])}"]
+  })
+}
+
+// All that Unicode says must end a line (UAX #14, rules LB4 and LB5).
+const mandatory_breaks: List<Text> = [
+  "\n",
+  "\r\n",
+  "\r",
+  "\u{b}",
+  "\u{c}",
+  "\u{85}",
+  "\u{2028}",
+  "\u{2029}",
+]
+
+// Ends each line in its own way, as in a file that was pasted together. The last may just stop.
+fn file_of(lines: [Text]) -> Text {
+  var text = ""
+  for at, line in lines {
+    // An empty line's LF would make one ending with a CR before it.
+    text.add(if line.is_empty() and text.ends_with("\r") { " " } else { line })
+    if at < lines.size - 1 or Sim.below(2) == 0 { text.add(sim.one_of(mandatory_breaks)) }
+  }
+
+  text
 }
 
 type Clues = List<Clue> where it.size <= 4
@@ -112,13 +139,12 @@ type Class = List<(List<(Clues, Move)>, Move)> where 1 <= it.size <= 4
 test "a whole file reads back as it was written, and a typo is found on its line" (class: Class) {
   goblins = List.filled_by(class.size, at => goblin_with("Gob{at}", class[at].0, class[at].1))
   var lines = lines_for(goblins)
-  ending = sim.one_of(["\n", "\r\n"])
-  expect parse(lines.join(ending)) == goblins
+  expect parse(file_of(lines)) == goblins
 
   line = 2 * (1 + Sim.below(lines.size / 2))
   lines[line - 1] = "{lines[line - 1].cut('#').0} oops"
   problem: Problem = if lines[line - 1].contains("oblin") { :bad_name } else { :bad_move }
-  expect parse(lines.join(ending)) fails Mistake { line, problem }
+  expect parse(file_of(lines)) fails Mistake { line, problem }
 }
 
 test "a rule keeps all four of its clues" {
