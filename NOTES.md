@@ -28,7 +28,9 @@
 - Accidents depend on the seed, the generation, the two goblins' numbers and the round, and not on
   personalities. The chance is rounded to a multiple of 1 in 2^32.
 - Keywords and names ignore case. A name is one word, and no two goblins may share one, even across
-  files. Files are UTF-8, and `#` begins a comment.
+  files.
+- Files are UTF-8, and `#` begins a comment. A line ends at any of Unicode's line breaks, such as a
+  lone CR or a word processor's soft return, and they all count towards a mistake's line number.
 - A rule that could never be used is refused as a mistake, and so is a file with no goblins. Only the
   first mistake is reported.
 - Trust counts the moves that were made, accidents included. It's printed as 0.0% or 100.0% only if

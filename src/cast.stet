@@ -35,7 +35,7 @@ type Draft { line: Int, name: Text, rules: List<Rule> = [] }
 pub fn parse(text: Str, earlier: [Personality] = []) -> List<Personality> {
   var names = Set.of(earlier.map(goblin => unicode.name_key(goblin.name)))
   var goblins = List<Personality>(), draft: Draft? = none
-  for index, whole_line in text.trim_prefix("\u{feff}").lines() {
+  for index, whole_line in tidied(text).lines() {
     line = index + 1
     code = whole_line.cut('#').0
     words = unicode.words(code)
@@ -68,6 +68,16 @@ pub fn parse(text: Str, earlier: [Personality] = []) -> List<Personality> {
 
   require_finished(draft)
   goblins
+}
+
+// Old editors and word processors end lines in these ways too. CR LF has to come before CR.
+const line_endings: [Str; 7] = ["\r\n", "\r", "\u{b}", "\u{c}", "\u{85}", "\u{2028}", "\u{2029}"]
+
+// Ends every line with LF, so that a comment stops where its writer saw it stop.
+fn tidied(text: Str) -> Text {
+  var tidy: Text = text
+  for ending in line_endings { tidy = tidy.replace(ending, "\n") }
+  tidy
 }
 
 fn require_finished(draft: Draft?) {

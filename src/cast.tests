@@ -158,5 +158,6 @@ test "a damaged file is read or refused at one of its lines" (position: u16, byt
   at = Int(position) % bytes.size
   if byte is some(new) { bytes[at] = new } else { bytes.truncate(at) }
   text = bytes.utf8_lossy()
-  _ = parse(text) catch mistake { expect 1 <= mistake.line <= text.lines().size }
+  added_lines = Int(byte is some('\r' | 0x0b | 0x0c))
+  _ = parse(text) catch mistake { expect 1 <= mistake.line <= text.lines().size + added_lines }
 }
