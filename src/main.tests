@@ -70,6 +70,15 @@ test "goblins are numbered from 1, and either may be named first" with scenarios
   })
 }
 
+test "a run can be checked with its own options, --generations included" with scenarios {
+  with_files(() => {
+    command = each("standings 2", "matches 2 1", "replay 2 1 3")
+    options = "kind mean --goblins 3 --rounds 2"
+    expect printed("{command} {options} --generations {each(1, 2, 50)}")
+      == printed("{command} {options}")
+  })
+}
+
 test "the starters are printed as a file that gives the same history" with scenarios {
   with_files(() => {
     scenarios.write_file("saved", run_command("starters").stdout)
