@@ -79,6 +79,19 @@ test "a run can be checked with its own options, --generations included" with sc
   })
 }
 
+// Returns the options that a command's help lists.
+fn options_of(command: Str) -> Set<Text> {
+  lines = printed("{command} --help").filter(line => line.starts_with("-"))
+  Set.of(lines.map(line => copy line.cut(' ').0))
+}
+
+test "every option of a run is known to the commands that check it" with scenarios {
+  with_files(() => {
+    expect options_of("run").has("--seed")
+    expect options_of(each("history", "standings", "matches", "replay")) == options_of("run")
+  })
+}
+
 test "the starters are printed as a file that gives the same history" with scenarios {
   with_files(() => {
     scenarios.write_file("saved", run_command("starters").stdout)
