@@ -24,6 +24,8 @@
 - The first generation is numbered in the order that the personalities were written, and the earliest
   get any goblins left over. Every personality gets at least one, unless `--start` gives it 0, or the
   run is refused.
+- `--generations` only says where `run` and `history` stop. The other commands accept it, and play
+  up to the generation that they're asked for, even a later one.
 - A personality that has died out never returns.
 - Accidents depend on the seed, the generation, the two goblins' numbers and the round, and not on
   personalities. The chance is rounded to a multiple of 1 in 2^32.

@@ -21,6 +21,7 @@ import ./village { Setup }
 data Options {
   goblins: Population = 200,           // how many goblins live in the village
   rounds: Count = 100,                 // rounds in each match
+  generations: Count = 100,            // how many generations run and history play
   accidents: accidents.Percent = 5.0,  // percentage of moves that go wrong
   // percentage of goblins who copy a richer one in each generation
   turnover: succession.Turnover = 3,
@@ -31,17 +32,13 @@ data Options {
 } where is_countable(goblins, rounds), "that many goblins and rounds make too much candy to count"
 
 type Command =
-  | run(files: List<cli.File>, Span)  // chart the village's trust over the generations
-  | history(files: List<cli.File>, Span)  // list each generation's trust, candy and personalities
+  | run(files: List<cli.File>)  // chart the village's trust over the generations
+  | history(files: List<cli.File>)  // list each generation's trust, candy and personalities
   | standings(generation: Count, files: List<cli.File>)  // rank one generation's goblins
   | matches(generation: Count, goblin: Count, files: List<cli.File>)  // list one goblin's matches
   // show one match, round by round
   | replay(generation: Count, goblin: Count, other: Count, files: List<cli.File>)
   | starters  // print the starter goblins, and how to write your own
-
-data Span {
-  generations: Count = 100,  // how many generations to play
-}
 
 type Population = Int where it >= 2
 type Count = Int where it >= 1
@@ -52,8 +49,6 @@ Options is cli.Cli {
   start as "--start NAME=N",
   command as "COMMAND"
 }
-
-Span is cli.Cli
 
 // Whether all of a generation's candy is sure to fit in a Size.
 fn is_countable(goblins: Int, rounds: Int) -> Bool {
@@ -129,14 +124,14 @@ fn Options.heading(self) -> Text {
 // Returns what the command prints.
 fn run(options: Options) -> Text {
   match options.command {
-    :run(files, span) => {
+    :run(files) => {
       setup = options.setup(files)
       has_color = terminal.palette(:output) is not (:plain | :no_color)
-      "{options.heading()}\n{chart.draw(setup, setup.history(span.generations), has_color)}"
+      "{options.heading()}\n{chart.draw(setup, setup.history(options.generations), has_color)}"
     }
-    :history(files, span) => {
+    :history(files) => {
       setup = options.setup(files)
-      tables.history(setup, setup.history(span.generations))
+      tables.history(setup, setup.history(options.generations))
     }
     :standings(number, files) => {
       setup = options.setup(files)
