@@ -30,6 +30,12 @@ test "a comment ends with its line, whichever character ends that" {
   expect parse(two).map(goblin => goblin.name) == ["A", "B"]
 }
 
+test "files from a Windows editor can be joined into one" {
+  first = "\u{feff}goblin A\r\notherwise: share\r\n"
+  second = "\u{feff}goblin B\r\notherwise: cheat\r\n"
+  expect parse(first + second) == parse(first) + parse(second)
+}
+
 test "each mistake names its line" {
   (text, line, problem): (Str, Int, Problem) = each(
     ("otherwise: share", 1, :no_goblin),
