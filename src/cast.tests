@@ -142,8 +142,12 @@ fn file_of(lines: [Text]) -> Text {
 type Clues = List<Clue> where it.size <= 4
 type Class = List<(List<(Clues, Move)>, Move)> where 1 <= it.size <= 4
 
+fn goblins_of(class: Class) -> List<Personality> {
+  List.filled_by(class.size, at => goblin_with("Gob{at}", class[at].0, class[at].1))
+}
+
 test "a whole file reads back as it was written, and a typo is found on its line" (class: Class) {
-  goblins = List.filled_by(class.size, at => goblin_with("Gob{at}", class[at].0, class[at].1))
+  goblins = goblins_of(class)
   var lines = lines_for(goblins)
   expect parse(file_of(lines)) == goblins
 
@@ -151,6 +155,17 @@ test "a whole file reads back as it was written, and a typo is found on its line
   lines[line - 1] = "{lines[line - 1].cut('#').0} oops"
   problem: Problem = if lines[line - 1].contains("oblin") { :bad_name } else { :bad_move }
   expect parse(file_of(lines)) fails Mistake { line, problem }
+}
+
+test "files that are joined give the goblins of each" (class: Class) {
+  goblins = goblins_of(class)
+  var joined = ""
+  for goblin in goblins {
+    joined.add(sim.one_of(["", "\u{feff}"]))
+    joined.add(file_of(lines_for([goblin])) + sim.one_of(mandatory_breaks))
+  }
+
+  expect parse(joined) == goblins
 }
 
 test "a rule keeps all four of its clues" {
