@@ -33,6 +33,7 @@
   files.
 - Files are UTF-8, and `#` begins a comment. A line ends at any of Unicode's line breaks, such as a
   lone CR or a word processor's soft return, and they all count towards a mistake's line number.
+  Byte order marks are ignored wherever they are, so files can be joined.
 - A rule that could never be used is refused as a mistake, and so is a file with no goblins. Only the
   first mistake is reported.
 - Trust counts the moves that were made, accidents included. It's printed as 0.0% or 100.0% only if

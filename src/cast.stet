@@ -73,11 +73,12 @@ pub fn parse(text: Str, earlier: [Personality] = []) -> List<Personality> {
 // Old editors and word processors end lines in these ways too. CR LF has to come before CR.
 const line_endings: [Str; 7] = ["\r\n", "\r", "\u{b}", "\u{c}", "\u{85}", "\u{2028}", "\u{2029}"]
 
-// Ends every line with LF, so that a comment stops where its writer saw it stop.
+// Ends every line with LF, so that a comment stops where its writer saw it stop. It also drops all
+// byte order marks, since files that were joined may each have begun with one.
 fn tidied(text: Str) -> Text {
   var tidy: Text = text
   for ending in line_endings { tidy = tidy.replace(ending, "\n") }
-  tidy
+  tidy.replace("\u{feff}", "")
 }
 
 fn require_finished(draft: Draft?) {
