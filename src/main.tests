@@ -101,6 +101,14 @@ test "the starters are printed as a file that gives the same history" with scena
   })
 }
 
+test "--start can name a goblin that has = in its name" with scenarios {
+  with_files(() => {
+    scenarios.write_file("happy", "goblin Happy=)\n  otherwise: share\n")
+    options = "--goblins 4 --rounds 10 --accidents 0 --generations 1"
+    expect printed("history happy mean {options} --start Happy=)=3")[1] == "1 75.0% 330 3 1"
+  })
+}
+
 test "a file that can't be used is named" with scenarios {
   with_files(() => {
     expect_refusal("history lost", "\"lost\": no such file or folder")
