@@ -1,4 +1,5 @@
 // These tests run the real main on a simulated machine.
+import shlex
 import server/scenarios { CommandResult, run_command }
 
 fn with_files(scene: fn()) {
@@ -106,6 +107,19 @@ test "--start can name a goblin that has = in its name" with scenarios {
     scenarios.write_file("happy", "goblin Happy=)\n  otherwise: share\n")
     options = "--goblins 4 --rounds 10 --accidents 0 --generations 1"
     expect printed("history happy mean {options} --start Happy=)=3")[1] == "1 75.0% 330 3 1"
+  })
+}
+
+test "--start can name any goblin that a file can" with scenarios {
+  with_files(() => {
+    symbols = List.filled_by(94, at => Char(u8(33 + at))) + "ë小🧌".char_list()
+    for symbol in symbols.filter(symbol => symbol != '#') {
+      file = "goblin {symbol}a{symbol}\n  otherwise: share\n"
+      scenarios.write_file("odd", file)
+      start = shlex.join(["--start={cast.parse(file)[0].name}=3"])
+      options = "--goblins 4 --rounds 1 --accidents 0 --generations 1"
+      expect printed("history odd mean {options} {start}")[1] == "1 75.0% 33 3 1"
+    }
   })
 }
 
