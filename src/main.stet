@@ -25,9 +25,9 @@ data Options {
   accidents: accidents.Percent = 5.0,  // percentage of moves that go wrong
   // percentage of goblins who copy a richer one in each generation
   turnover: succession.Turnover = 3,
-  seed: u64 = 1,  // another seed gives other accidents
-  start: List<(Text, Size)>,  // start with N goblins of this personality
-  plain: Bool,  // play one match at a time, which is slower and gives the same results
+  seed: u64 = 1,      // another seed gives other accidents
+  start: List<Wish>,  // start with N goblins of this personality
+  plain: Bool,        // play one match at a time, which is slower and gives the same results
   command: Command,
 } where is_countable(goblins, rounds), "that many goblins and rounds make too much candy to count"
 
@@ -42,6 +42,23 @@ type Command =
 
 type Population = Int where it >= 2
 type Count = Int where it >= 1
+
+// What one --start asks for. A name may have = in it, so the count follows the last one.
+type Wish { name: Text, count: Size }
+
+Wish is Shown {
+  fn text(self) -> Text { "{@name}={@count}" }
+}
+
+Wish is FromText {
+  misfit = "takes a name and a number of goblins, as in Sunny=20"
+
+  fn read(text: Str) -> Wish? {
+    (name, some(digits)) = text.cut_last('=') else return none
+    if name.is_empty() { return none }
+    Wish { name, count: try Size.of(try digits.to_int()) }
+  }
+}
 
 Options is cli.Cli {
   accidents as "--accidents PERCENT",
@@ -91,7 +108,8 @@ fn Options.setup(self, files: [cli.File]) -> Setup {
   fast.wake_cores(@goblins, @rounds, core_count)
 
   personalities = read_cast(files)
-  first_goblins = founders.deal(personalities, @goblins, @start) catch refusal {
+  wishes = @start.map(wish => (wish.name, wish.count))
+  first_goblins = founders.deal(personalities, @goblins, wishes) catch refusal {
     fail Refused { message: refusal.advice() }
   }
 

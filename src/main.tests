@@ -146,6 +146,10 @@ test "settings that make no sense are refused" with scenarios {
       ("--accidents nan", "--accidents"),
       ("--turnover 51", "from 0 to 50"),
       ("--goblins 4000000000", "too much candy"),
+      ("--start Sunny", "as in Sunny=20"),
+      ("--start =3", "as in Sunny=20"),
+      ("--start Sunny=-1", "as in Sunny=20"),
+      ("--start Sunny=few", "as in Sunny=20"),
       ("--start Sunny=1 --start sunny=2", "names sunny twice"),
       ("--start Sunny=201", "more goblins than --goblins allows"),
       ("kind --start Kind=199", "have to add up to --goblins"),
