@@ -5,6 +5,14 @@
   wrongly: the opposite move really happens, is paid for, and is what both goblins remember.
 - The spec gives no payoffs. These are Axelrod's: 3 each for sharing, 1 each for cheating, and 5 for
   cheating a sharer, who gets 0.
+- Should every command print its settings? Only `run` does. So a class that forgets a file or
+  `--seed` when it checks a run is shown another village's match, with nothing to say so.
+- Should files in other encodings be read, such as UTF-16 or Windows-1252? Here they're refused by
+  the file's name, with no line to mend.
+- Should two names that only look alike be refused? `Bob`, and `Bob` with a zero-width space, both
+  play, and can't be told apart in the chart.
+- Should a very long run be refused, or show its progress? Time grows with goblins², so a few zeros
+  too many in `--goblins` mean hours with nothing printed.
 
 ## Rules that must always hold
 1. The same personalities, settings and seed always give the same history.
@@ -35,7 +43,7 @@
   lone CR or a word processor's soft return, and they all count towards a mistake's line number.
   Byte order marks are ignored wherever they are, so files can be joined.
 - A rule that could never be used is refused as a mistake, and so is a file with no goblins. Only the
-  first mistake is reported.
+  first mistake is reported. A goblin needs its `otherwise` even if the rules above cover everything.
 - Trust counts the moves that were made, accidents included. It's printed as 0.0% or 100.0% only if
   that's exact.
 - The chart has 50 columns, each the average of its generations. Anything above zero leaves a mark.
@@ -43,3 +51,4 @@
 - Turnover is a whole percentage up to 50. The only limit on size is that goblins² × rounds × 5 can't
   pass 2^56, so that candy can always be counted.
 - The exit code is 2 for a mistake in a file or an option, and nothing is printed but the message.
+  It's 3 if the output couldn't all be written.

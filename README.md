@@ -103,8 +103,8 @@ Proved:
 - A replay has the moves and accidents of the match that was counted, from either side. A goblin's
   replayed matches, one with each other goblin, add up to its candy.
 - A goblin means to make the move of its first rule that fits, or else its `otherwise`. Each clue
-  means what "Write a goblin" says, and only its own words give it. A rule is refused as useless
-  exactly when it could never decide a move.
+  means what "Write a goblin" says, and only its own words give it. An `if` or `at first` rule is
+  refused as useless exactly when it could never decide a move. An `otherwise` isn't checked.
 - The first generation has `--goblins` goblins. Each `--start` is met, and the other personalities
   share the rest evenly, with at least one each. It's only refused if that can't be done, or if
   `--start` names a personality twice.
@@ -124,8 +124,10 @@ Where the proofs stop:
 
 Only tested:
 - Those shared parts. Whole histories are compared with a separate model of the village, which has
-  its own payoffs, and one lesson's history is pinned by a checksum.
+  its own payoffs but borrows the program's accidents and lots. One lesson's history is also pinned
+  by a checksum.
 - That accidents and lots are fair, and that a percentage becomes the right chance.
 - Reading the command line, cutting a file into goblins, rules and clues, matching names, and naming
-  the line of a mistake. That includes handing the right rules and `--start` to the proved parts.
+  the line of a mistake. That includes handing the right rules, `--start`, generation and goblins
+  to the proved parts.
 - All that's printed: the chart, trust as a percentage, the tables and the replays.
