@@ -135,6 +135,37 @@ test "a file that can't be used is named" with scenarios {
   })
 }
 
+const save_as_utf8 = "this isn't UTF-8 text, so save the file as UTF-8"
+
+test "a file in another encoding is refused with the line to mend" with scenarios {
+  with_files(() => {
+    zoe = "goblin Zoe\n  at first: share\n  otherwise: cheat # it"
+    scenarios.write_file("w.txt", concat([zoe, [0x92], "s mine\n"]))
+    expect_refusal("run w.txt", "w.txt, line 3: {save_as_utf8}")
+
+    var utf16 = List<u8>()
+    is_big_endian = each(false, true)
+    for letter in "\u{feff}{zoe}’s mine\n".chars {
+      if is_big_endian {
+        utf16.put_be16(u16(Int(letter)))
+      } else {
+        utf16.put_le16(u16(Int(letter)))
+      }
+    }
+
+    scenarios.write_file("wide.txt", utf16)
+    expect_refusal("run wide.txt", "wide.txt, line 1: {save_as_utf8}")
+  })
+}
+
+test "a wrong encoding comes before its own file's other mistakes, and no others" with scenarios {
+  with_files(() => {
+    scenarios.write_file("both", concat(["goblin Big Bob\r\n\r", [0xe9], "\n", [0xe9]]))
+    expect_refusal("run kind both typo", "both, line 3: {save_as_utf8}")
+    expect_refusal("run blank both", "blank has no goblins in it")
+  })
+}
+
 test "settings that make no sense are refused" with scenarios {
   with_files(() => {
     expect_refusal("history --start Bob=1", "--start names Bob, but there's no such personality")
