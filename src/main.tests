@@ -1,5 +1,6 @@
 // These tests run the real main on a simulated machine.
 import shlex
+import sim
 import server/scenarios { CommandResult, run_command }
 
 fn with_files(scene: fn()) {
@@ -163,6 +164,55 @@ test "a wrong encoding comes before its own file's other mistakes, and no others
     scenarios.write_file("both", concat(["goblin Big Bob\r\n\r", [0xe9], "\n", [0xe9]]))
     expect_refusal("run kind both typo", "both, line 3: {save_as_utf8}")
     expect_refusal("run blank both", "blank has no goblins in it")
+  })
+}
+
+const line_breaks = "\n\r\u{b}\u{c}\u{85}\u{2028}\u{2029}"
+
+// Reads a character at a time. Returns the line that it got to, and whether that was the file's
+// end.
+fn read_while_utf8(bytes: [u8]) -> (Int, Bool) {
+  var at = 0, line = 1
+  while bytes.decode_char(at) is some((letter, size)) {
+    if line_breaks.char_list().has(letter) and not bytes[at..].starts_with("\r\n") { line += 1 }
+    at += size
+  }
+
+  (line, at == bytes.size)
+}
+
+type Scrap = goblin(u8) | words | line_end | letter(Char) | byte(u8) | half_a_letter
+
+fn Scrap.bytes(self) -> List<u8> {
+  match self {
+    :goblin(number) => concat(["goblin G{number}\notherwise: share # "])
+    :words => concat([sim.one_of(["goblin A", "at first: share", "otherwise: cheat", "\u{feff}"])])
+    :line_end => concat([sim.one_of(line_breaks.char_list().map(end => "{end}") + ["\r\n"])])
+    :letter(letter) => concat(["{letter}"])
+    :byte(byte) => [byte]
+    :half_a_letter => copy "🧌".bytes[..2]
+  }
+}
+
+test "whatever bytes a file holds, a refusal names the line to mend" (scraps: List<Scrap>)
+    with scenarios {
+  bytes = scraps.flat_map(scrap => scrap.bytes())
+  (last_line, is_text) = read_while_utf8(bytes)
+  with_files(() => {
+    scenarios.write_file("odd", bytes)
+    command = "history kind odd --rounds 1 --generations 1 --goblins {scraps.size + 2}"
+    if not is_text {
+      return expect_refusal(command, "odd, line {last_line}: {save_as_utf8}")
+    }
+
+    text = bytes.utf8_lossy()
+    goblins = cast.parse(text) catch mistake {
+      expect 1 <= mistake.line <= last_line
+      return expect_refusal(command, "odd, line {mistake.line}: {mistake.problem.advice}")
+    }
+
+    if goblins.is_empty() { return expect_refusal(command, "odd has no goblins in it") }
+    expect printed(command).size == 2
   })
 }
 
