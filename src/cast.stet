@@ -14,6 +14,7 @@ pub fn starters() -> List<Personality> {
 }
 
 pub table Problem | advice: Str {
+  not_utf8        | "this isn't UTF-8 text, so save the file as UTF-8"
   no_goblin       | "begin with a line like \"goblin Snik\""
   bad_name        | "a goblin's name is one word, as in \"goblin Snik\""
   name_taken      | "another goblin already has this name"
@@ -30,6 +31,16 @@ pub data Mistake { line: Int, problem: Problem }
 
 // A goblin whose `otherwise` hasn't been read yet.
 type Draft { line: Int, name: Text, rules: List<Rule> = [] }
+
+// Returns a file's bytes as text. If they aren't UTF-8, the mistake is on the first such line.
+pub fn decode(bytes: [u8]) -> Str {
+  if bytes.find_invalid_utf8() is some(at) {
+    before = bytes[..at].utf8() else panic("all is valid before the first invalid byte")
+    fail Mistake { line: tidied(before).count("\n") + 1, problem: :not_utf8 }
+  }
+
+  bytes.utf8() else panic("no byte is invalid")
+}
 
 // Returns the personalities in `text`. None may share a name with one in `earlier`.
 pub fn parse(text: Str, earlier: [Personality] = []) -> List<Personality> {

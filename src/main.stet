@@ -81,8 +81,8 @@ fn read_cast(files: [cli.File]) -> List<Personality> {
 
   var personalities = List<Personality>()
   for file in files {
-    text = io.read_text(file.path()) catch e { fail Refused { message: "{e}" } }
-    found = cast.parse(text, personalities) catch mistake {
+    bytes = io.read(file.path()) catch e { fail Refused { message: "{e}" } }
+    found = cast.parse(cast.decode(bytes), personalities) catch mistake {
       fail Refused { message: "{file.text()}, line {mistake.line}: {mistake.problem.advice}" }
     }
 
