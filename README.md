@@ -72,6 +72,16 @@ Give these the same files, in the same order, and the same options as the run th
     tmp/goblins replay 26 60 190    # one match: each round's rules, accidents and candy
     tmp/goblins run --plain         # the same history, played one match at a time
 
+`run`, `standings`, `matches` and `replay` begin by saying which village it is. If your check's
+heading isn't your run's, you've changed or left out a file or an option.
+
+```text
+200 goblins, 100 rounds a match, 5% accidents, 3% turnover, seed 7
+Personalities: ann.txt, bo.txt; starting with Kind=0, Echo=3
+```
+
+`history` has no heading, so that you can paste it into a spreadsheet.
+
 ## Speed
 
 src/fast.stet plays 512 matches at once, one in each bit of a vector, on all cores. A lesson (200
@@ -130,4 +140,4 @@ Only tested:
 - Reading the command line, cutting a file into goblins, rules and clues, matching names, and naming
   the line of a mistake. That includes handing the right rules, `--start`, generation and goblins
   to the proved parts.
-- All that's printed: the chart, trust as a percentage, the tables and the replays.
+- All that's printed: the heading, the chart, trust as a percentage, the tables and the replays.

@@ -22,5 +22,6 @@ for program in "$@"; do
   env time -f "  one lesson: %M KB" "$program" run "${files[@]}" > /dev/null
   env time -f "  3,000 goblins: %e s, %M KB" \
     "$program" run "${files[@]}" --goblins 3000 >> "$work/charts"
-  echo "  checksum: $(cksum < "$work/charts")"
+  # The headings name the temporary files, which differ each time.
+  echo "  checksum: $(grep -v '^Personalities: ' "$work/charts" | cksum)"
 done 2>&1

@@ -15,7 +15,7 @@ pub fn Refusal.advice(self) -> Text {
 }
 
 // Returns the place in the cast of the personality that has this name.
-fn kind_named(cast: [Personality], name: Str) -> Size? {
+pub fn kind_named(cast: [Personality], name: Str) -> Size? {
   cast.find_where(other => unicode.name_key(other.name) == unicode.name_key(name))
 }
 

@@ -134,9 +134,31 @@ fn Options.goblin_index(self, number: Count) -> Size {
   number - 1
 }
 
-fn Options.heading(self) -> Text {
+// Returns each --start as its goblin's file spells it, in the order of the cast.
+fn Options.starts(self, personalities: [Personality]) -> List<Text> {
+  wishes = @start.map(wish => {
+    kind = founders.kind_named(personalities, wish.name) else panic("the wishes have been met")
+    (kind, wish.count)
+  })
+
+  wishes.sorted().map(((kind, count)) => "{personalities[kind].name}={count}")
+}
+
+// Says which village this is, so that a class can see that it's checking the one that it ran.
+fn Options.heading(self, files: [cli.File], setup: Setup) -> Text {
+  var sources: Text = if files.is_empty() {
+    "the starters"
+  } else {
+    files.map(file => file.text()).join(", ")
+  }
+
+  if not @start.is_empty() {
+    sources.add("; starting with {@starts(setup.cast).join(", ")}")
+  }
+
   "{@goblins} goblins, {@rounds.with_noun("round", "rounds")} a match, {@accidents}% accidents, "
     + "{@turnover}% turnover, seed {@seed}\n"
+    + "Personalities: {sources}\n\n"
 }
 
 // Returns what the command prints.
@@ -145,7 +167,8 @@ fn run(options: Options) -> Text {
     :run(files) => {
       setup = options.setup(files)
       has_color = terminal.palette(:output) is not (:plain | :no_color)
-      "{options.heading()}\n{chart.draw(setup, setup.history(options.generations), has_color)}"
+      options.heading(files, setup)
+        + chart.draw(setup, setup.history(options.generations), has_color)
     }
     :history(files) => {
       setup = options.setup(files)
@@ -153,18 +176,18 @@ fn run(options: Options) -> Text {
     }
     :standings(number, files) => {
       setup = options.setup(files)
-      tables.standings(setup, setup.generation(number))
+      options.heading(files, setup) + tables.standings(setup, setup.generation(number))
     }
     :matches(number, goblin, files) => {
       me = options.goblin_index(goblin)
       setup = options.setup(files)
-      replay.matches(setup, setup.generation(number), me)
+      options.heading(files, setup) + replay.matches(setup, setup.generation(number), me)
     }
     :replay(number, goblin, other, files) => {
       (me, them) = (options.goblin_index(goblin), options.goblin_index(other))
       if me == them { fail Refused { message: "a goblin doesn't meet itself" } }
       setup = options.setup(files)
-      replay.one_match(setup, setup.generation(number), me, them)
+      options.heading(files, setup) + replay.one_match(setup, setup.generation(number), me, them)
     }
     :starters => cast.starter_text()
   }

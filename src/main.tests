@@ -12,6 +12,11 @@ fn with_files(scene: fn()) {
       ("mean", "goblin Mean\n  otherwise: cheat\n"),
       ("typo", "goblin Typo\n  otherwise: chaet\n"),
       ("blank", "# to do\n"),
+      ("ann.txt", "goblin Kind  # it’s Zoë’s\n  otherwise: share\n"),
+      (
+        "bo.txt",
+        "goblin Mean\n  otherwise: cheat\ngoblin Echo\n  if they cheated: cheat\n  otherwise: share\n",
+      ),
     ],
     scene,
   )
@@ -22,6 +27,13 @@ fn printed(arguments: Str) -> List<Text> {
   result = run_command(arguments)
   expect result.exit_code == 0 and result.stderr == ""
   result.stdout.lines().map(line => line.words().list().join(" "))
+}
+
+fn below_heading(arguments: Str) -> List<Text> { copy printed(arguments)[3..] }
+
+// Expects exactly these lines.
+fn expect_output(arguments: Str, lines: [Text]) {
+  expect run_command(arguments) == CommandResult { exit_code: 0, stdout: lines.join("\n") + "\n" }
 }
 
 fn expect_refusal(arguments: Str, message: Str) {
@@ -53,9 +65,9 @@ test "run draws the chart, with no color codes in a pipe" with scenarios {
 test "the standings show who copies whom, and the next generation follows them" with scenarios {
   with_files(() => {
     options = "kind mean --goblins 2 --rounds 10 --accidents 0"
-    expect printed("standings 1 {options}")
+    expect below_heading("standings 1 {options}")
       == ["Place Goblin Candy Copies", "1 Mean 2 50", "2 Kind 1 0 Mean 2"]
-    expect printed("standings 2 {options}")[1..].map(line => line[2..]).sorted()
+    expect below_heading("standings 2 {options}")[1..].map(line => line[2..]).sorted()
       == ["Mean 1 10", "Mean 2 10"]
   })
 }
@@ -63,12 +75,13 @@ test "the standings show who copies whom, and the next generation follows them" 
 test "goblins are numbered from 1, and either may be named first" with scenarios {
   with_files(() => {
     options = "kind mean --goblins 3 --rounds 2 --accidents 0"
-    expect printed("matches 1 3 {options}")[3..5] == ["Kind 1 10 0", "Kind 2 10 0"]
+    expect below_heading("matches 1 3 {options}")[3..5] == ["Kind 1 10 0", "Kind 2 10 0"]
     expect printed("replay 1 1 3 {options}").has("Total 0 10")
     expect printed("replay 1 3 1 {options}").has("Total 10 0")
     expect_refusal("matches 1 4 {options}", "there's no goblin 4, since the village has 3")
     expect_refusal("replay 1 1 4 {options}", "there's no goblin 4, since the village has 3")
     expect_refusal("replay 1 2 2 {options}", "a goblin doesn't meet itself")
+    expect_refusal("replay 1 2 2 --seed 7", "a goblin doesn't meet itself")
   })
 }
 
@@ -78,6 +91,107 @@ test "a run can be checked with its own options, --generations included" with sc
     options = "kind mean --goblins 3 --rounds 2"
     expect printed("{command} {options} --generations {each(1, 2, 50)}")
       == printed("{command} {options}")
+  })
+}
+
+test "the heading names the files in their order, and not --plain or --generations" with scenarios {
+  with_files(() => {
+    command = "standings 1 bo.txt ann.txt --goblins 3 --rounds 3 --accidents 0 --seed 7"
+    expect_output(command + each("", " --plain --generations 5"), [
+      "3 goblins, 3 rounds a match, 0% accidents, 3% turnover, seed 7",
+      "Personalities: bo.txt, ann.txt",
+      "",
+      "Place  Goblin  Candy  Copies",
+      "    1  Mean 1     22",
+      "    2  Echo 2     11",
+      "    3  Kind 3      9  Mean 1",
+    ])
+  })
+}
+
+test "the heading says when the starters play" with scenarios {
+  with_files(() => {
+    command = "matches 1 2 --goblins 9 --rounds 1 --accidents 0 --turnover 0"
+    expect_output(command, [
+      "9 goblins, 1 round a match, 0% accidents, 0% turnover, seed 1",
+      "Personalities: the starters",
+      "",
+      "Generation 1: the matches of Grabber 2",
+      "",
+      "Against      My candy  Their candy",
+      "Sunny 1             5            0",
+      "Copycat 3           5            0",
+      "Patience 4          5            0",
+      "Grudge 5            5            0",
+      "Switcher 6          5            0",
+      "Sneak 7             1            1",
+      "Wary 8              1            1",
+      "Trickster 9         5            0",
+      "",
+      "These add up to 32, and the village counted 32.",
+    ])
+  })
+}
+
+test "the heading gives each --start as the files spell and order them" with scenarios {
+  with_files(() => {
+    command = "replay 1 1 4 ann.txt bo.txt --goblins 4 --rounds 2 --accidents 100 --start echo=3 --start KIND=0"
+    expect_output(command, [
+      "4 goblins, 2 rounds a match, 100% accidents, 3% turnover, seed 1",
+      "Personalities: ann.txt, bo.txt; starting with Kind=0, Echo=3",
+      "",
+      "Generation 1: Mean 1 meets Echo 4",
+      "",
+      "Round  Rule              Mean 1          Candy  Rule              Echo 4           Candy",
+      "    1  otherwise: cheat  shared (oops!)      0  otherwise: share  cheated (oops!)      5",
+      "    2  otherwise: cheat  shared (oops!)      0  otherwise: share  cheated (oops!)      5",
+      "Total                                        0                                        10",
+      "",
+      "If both share, each gets 3. If both cheat, each gets 1.",
+      "If only one cheats, it gets 5 and the other gets 0.",
+      "\"oops!\" is an accident, which turns a move into its opposite.",
+    ])
+  })
+}
+
+test "the chart follows the heading" with scenarios {
+  with_files(() => {
+    command = "run ann.txt --goblins 2 --rounds 1 --accidents 0 --generations 2 --start kind=2"
+    expect_output(command, [
+      "2 goblins, 1 round a match, 0% accidents, 3% turnover, seed 1",
+      "Personalities: ann.txt; starting with Kind=2",
+      "",
+      "Trust (how many of the moves were shares)",
+      "      100% │██████████████████████████████████████████████████│",
+      "           │██████████████████████████████████████████████████│",
+      "       80% │██████████████████████████████████████████████████│",
+      "           │██████████████████████████████████████████████████│",
+      "       60% │██████████████████████████████████████████████████│",
+      "           │██████████████████████████████████████████████████│",
+      "       40% │██████████████████████████████████████████████████│",
+      "           │██████████████████████████████████████████████████│",
+      "       20% │██████████████████████████████████████████████████│",
+      "           │██████████████████████████████████████████████████│",
+      "        0% └──────────────────────────────────────────────────┘",
+      "Generation  1                                                2",
+      "",
+      "Personalities (how many goblins had each)",
+      "      Kind │██████████████████████████████████████████████████│ 2 → 2",
+      "",
+      "Trust began at 100.0% and ended at 100.0%.",
+      "It was lowest in generation 1 (100.0%), and highest in generation 1 (100.0%).",
+    ])
+  })
+}
+
+test "a history has no heading" with scenarios {
+  with_files(() => {
+    command = "history ann.txt bo.txt --goblins 3 --rounds 3 --accidents 0 --generations 2"
+    expect_output(command, [
+      "Generation  Trust  Candy  Kind  Mean  Echo",
+      "         1  55.6%     42     1     1     1",
+      "         2  11.1%     24     0     2     1",
+    ])
   })
 }
 

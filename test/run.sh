@@ -22,8 +22,9 @@ for accidents in 0 0.01 37.5 100; do
   expect_agreement history --goblins 83 --rounds 300 --generations 4 --accidents $accidents --seed 9
 done
 
-# So has a large village, which gives each core several parts. This is `--plain`'s checksum too.
-[ "$("$PROGRAM" standings 2 --goblins 3000 | cksum)" = "3741311705 91202" ]
+# So has a large village, which gives each core several parts. This is `--plain`'s checksum too,
+# of all that follows the heading.
+[ "$("$PROGRAM" standings 2 --goblins 3000 | tail -n +4 | cksum)" = "3741311705 91202" ]
 
 # The replays of a goblin's matches add up to what the vectors counted, in a large village too.
 "$PROGRAM" matches 3 2500 --goblins 5000 > matches
