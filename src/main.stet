@@ -144,21 +144,27 @@ fn Options.starts(self, personalities: [Personality]) -> List<Text> {
   wishes.sorted().map(((kind, count)) => "{personalities[kind].name}={count}")
 }
 
+const no_files = "the starters"
+
+fn files_text(files: [cli.File]) -> Text {
+  if files.is_empty() { return no_files }
+
+  // A file of that name is quoted, or leaving it out wouldn't change the heading.
+  files
+    .map(file => if file.text() == no_files { "\"{no_files}\"" } else { "{file.text()}" })
+    .join(", ")
+}
+
 // Says which village this is, so that a class can see that it's checking the one that it ran.
 fn Options.heading(self, files: [cli.File], setup: Setup) -> Text {
-  var sources: Text = if files.is_empty() {
-    "the starters"
-  } else {
-    files.map(file => file.text()).join(", ")
-  }
-
+  var sources = "Personalities: {files_text(files)}"
   if not @start.is_empty() {
     sources.add("; starting with {@starts(setup.cast).join(", ")}")
   }
 
   "{@goblins} goblins, {@rounds.with_noun("round", "rounds")} a match, {@accidents}% accidents, "
     + "{@turnover}% turnover, seed {@seed}\n"
-    + "Personalities: {sources}\n\n"
+    + "{system.unquoted_line(sources)}\n\n"  // A file's name may hold a line break.
 }
 
 // Returns what the command prints.

@@ -195,6 +195,64 @@ test "a history has no heading" with scenarios {
   })
 }
 
+// Returns the heading of a run, which each of the commands that check it has to have too.
+fn shared_heading(arguments: [Text]) -> List<Text> {
+  options = shlex.join(arguments)
+  lines = printed("run --generations 1 {options}")
+  expect lines.find("") == 2
+  for check in ["standings 1", "matches 1 2", "replay 1 2 1"] {
+    expect printed("{check} {options}")[..3] == lines[..3]
+  }
+
+  copy lines[..2]
+}
+
+test "leaving out a setting changes the heading" with scenarios {
+  with_files(() => {
+    given: List<Text> = [
+      "--goblins=9", "--rounds=2", "--accidents=5.000001", "--turnover=4", "--seed=7",
+    ]
+    forgotten = given[each(0..given.size)]
+    expect shared_heading(given.filter(option => option != forgotten)) != shared_heading(given)
+  })
+}
+
+test "leaving out any files and any --start changes the heading" with scenarios {
+  with_files(() => {
+    file: Text = each("mine", "the starters", "mine, kind", "mine; starting with Sunny=1", "a\n\nb")
+    scenarios.write_file(
+      file,
+      "goblin Sunny\notherwise: cheat\ngoblin Wary\notherwise: share\ngoblin Rest\notherwise: share",
+    )
+    optional: List<Text> = [file, "kind", "--start=wary=0", "--start=Sunny=1"]
+    var headings = Set<List<Text>>()
+    for choice in 0..1 << optional.size {
+      var given: List<Text> = ["--goblins=12", "--rounds=1"]
+      for at, argument in optional {
+        if (choice >> at) & 1 == 1 { given.push(argument) }
+      }
+
+      // With only Kind in the village, either --start would be refused.
+      if given.has("kind") and not given.has(file) and given.size > 3 { continue }
+      expect headings.add(shared_heading(given))
+    }
+  })
+}
+
+test "a file is named as it was typed, unless that would mislead" with scenarios {
+  with_files(() => {
+    (typed, shown) = each(
+      ("./Zoë's goblin, v2.txt", "./Zoë's goblin, v2.txt"),
+      ("\{\"a\\b\"}", "\{\"a\\b\"}"),
+      ("the starters", "\"the starters\""),
+      ("a\n\u{1b}[2J", "a\\x0a\\x1b[2J"),
+    )
+
+    scenarios.write_file(typed.trim_prefix("./"), "goblin A\n  otherwise: share\n")
+    expect printed("standings 1 --goblins 2 {shlex.join([typed])}")[1] == "Personalities: {shown}"
+  })
+}
+
 // Returns the options that a command's help lists.
 fn options_of(command: Str) -> Set<Text> {
   lines = printed("{command} --help").filter(line => line.starts_with("-"))
