@@ -18,13 +18,17 @@ None.
    no goblins at all.
 8. A check with my run's files and options has my run's heading. If I leave out a file or an option
    and so get another village, the heading differs.
+9. Each village of a contest is exactly the one that `history` gives with the same files, options
+   and that seed, with or without `--plain`, however many villages came before it.
+10. The league is fair: every pair of personalities shares exactly 2 points in each village, and one
+    that never finishes behind another is never placed below it.
 
 ## Other rules that a user would notice
 - An accident is a move that's made wrongly, and not one that's seen wrongly.
 - The payoffs are 3 each for sharing, 1 each for cheating, and 5 for cheating a sharer, who gets 0.
-- `run`, `standings`, `matches` and `replay` begin with the same heading: the settings, the
-  personalities, and an empty line. `history`, `starters` and a refusal have none. `--plain` and
-  `--generations` don't show in it.
+- `run`, `contest`, `standings`, `matches` and `replay` begin with the same heading: the settings,
+  the personalities, and an empty line. A contest's has its first seed. `history`, `starters` and a
+  refusal have none. `--plain` and `--generations` don't show in it.
 - The heading names the files as they were typed, in that order, or else "the starters". Then it
   gives any `--start`, spelled as in the goblin's file, in the order that the personalities were
   written.
@@ -35,8 +39,8 @@ None.
 - The first generation is numbered in the order that the personalities were written, and the earliest
   get any goblins left over. Every personality gets at least one, unless `--start` gives it 0, or the
   run is refused.
-- `--generations` only says where `run` and `history` stop. The other commands accept it, and play
-  up to the generation that they're asked for, even a later one.
+- `--generations` only says where `run`, `history` and each village of a contest stop. The other
+  commands accept it, and play up to the generation that they're asked for, even a later one.
 - A personality that has died out never returns.
 - Accidents depend on the seed, the generation, the two goblins' numbers and the round, and not on
   personalities. The chance is rounded to a multiple of 1 in 2^32.
@@ -51,6 +55,16 @@ None.
   first mistake is reported. A goblin needs its `otherwise` even if the rules above cover everything.
 - Trust counts the moves that were made, accidents included. It's printed as 0.0% or 100.0% only if
   that's exact.
+- A contest's last generation is the one that `history` prints last, before anyone copies again.
+- A contest lists joint winners, and personalities with equal points, in the order written.
+- A contest counts trust as high or low by the printed figure, so 59.96% is high.
+- Of a contest's own numbers, only those in "1,000 villages of 1,000 generations" have commas. Its
+  tables have none, and nor do the count of how trust ended and the advice on `--goblins`. Names are
+  set to the left, numbers and ranges to the right, and there are no colors.
+- A contest ends with advice only if the personalities that `--start` doesn't name began with unequal
+  numbers. It gives the next larger `--goblins` that makes them equal, with the same `--start`.
+- A contest has at least 1 village. If its last seed would pass 18446744073709551615, it's refused
+  with a message that names `--seed`. What `run` refuses comes before that, in `run`'s words.
 - The chart has 50 columns, each the average of its generations. Anything above zero leaves a mark.
   It has colors only on a terminal, and not under NO_COLOR.
 - Turnover is a whole percentage up to 50. The only limit on size is that goblins² × rounds × 5 can't
