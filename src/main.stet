@@ -8,10 +8,12 @@ import ./accidents
 import ./candy
 import ./cast
 import ./chart
+import ./contest
 import ./fast
 import ./founders
 import ./personality { Personality }
 import ./replay
+import ./scoreboard
 import ./succession
 import ./tables
 import ./village { Setup }
@@ -21,7 +23,7 @@ import ./village { Setup }
 data Options {
   goblins: Population = 200,           // how many goblins live in the village
   rounds: Count = 100,                 // rounds in each match
-  generations: Count = 100,            // how many generations run and history play
+  generations: Count = 100,            // how many generations run, contest and history play
   accidents: accidents.Percent = 5.0,  // percentage of moves that go wrong
   // percentage of goblins who copy a richer one in each generation
   turnover: succession.Turnover = 3,
@@ -33,6 +35,9 @@ data Options {
 
 type Command =
   | run(files: List<cli.File>)  // chart the village's trust over the generations
+  // play a village for each seed from --seed on, and say who won. To look into one, give run or
+  // history the same files and options, with that village's --seed
+  | contest(villages: Villages, files: List<cli.File>)
   | history(files: List<cli.File>)  // list each generation's trust, candy and personalities
   | standings(generation: Count, files: List<cli.File>)  // rank one generation's goblins
   | matches(generation: Count, goblin: Count, files: List<cli.File>)  // list one goblin's matches
@@ -42,6 +47,24 @@ type Command =
 
 type Population = Int where it >= 2
 type Count = Int where it >= 1
+
+// There are more seeds than an Int can count.
+type Villages { count: i128 } where count >= 1
+
+Villages is Shown {
+  fn text(self) -> Text { "{@count}" }
+}
+
+Villages is FromText {
+  // This is also the message for a number that's too long to read, so it has to name --seed.
+  misfit = "has to be a whole number, from 1 to as many as there are seeds from --seed on"
+
+  fn read(text: Str) -> Villages? {
+    count = i128.parse(text) catch _ { return none }
+    if count < 1 { return none }
+    Villages { count }
+  }
+}
 
 // What one --start asks for. A name may have = in it, so the count follows the last one.
 type Wish { name: Text, count: Size }
@@ -175,6 +198,15 @@ fn run(options: Options) -> Text {
       has_color = terminal.palette(:output) is not (:plain | :no_color)
       options.heading(files, setup)
         + chart.draw(setup, setup.history(options.generations), has_color)
+    }
+    :contest(villages, files) => {
+      setup = options.setup(files)
+      last_seed = contest.last_seed(setup.seed, villages.count) else fail Refused {
+        message: "the last seed would pass {u64.max_value()}, so lower --seed or play fewer villages",
+      }
+
+      played = contest.play(setup, last_seed, options.generations)
+      options.heading(files, setup) + scoreboard.report(setup, played, options.generations)
     }
     :history(files) => {
       setup = options.setup(files)

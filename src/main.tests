@@ -200,7 +200,7 @@ fn shared_heading(arguments: [Text]) -> List<Text> {
   options = shlex.join(arguments)
   lines = printed("run --generations 1 {options}")
   expect lines.find("") == 2
-  for check in ["standings 1", "matches 1 2", "replay 1 2 1"] {
+  for check in ["standings 1", "matches 1 2", "replay 1 2 1", "contest 2 --generations 1"] {
     expect printed("{check} {options}")[..3] == lines[..3]
   }
 
@@ -262,7 +262,8 @@ fn options_of(command: Str) -> Set<Text> {
 test "every option of a run is known to the commands that check it" with scenarios {
   with_files(() => {
     expect options_of("run").has("--seed")
-    expect options_of(each("history", "standings", "matches", "replay")) == options_of("run")
+    command = each("contest", "history", "standings", "matches", "replay")
+    expect options_of(command) == options_of("run")
   })
 }
 
@@ -410,6 +411,64 @@ test "settings that make no sense are refused" with scenarios {
     ] {
       result = run_command("history {option}")
       expect result.exit_code == 2 and result.stdout == "" and result.stderr.contains(message)
+      expect run_command("contest 2 {option}") == run_command("run {option}")
     }
+  })
+}
+
+test "a contest gives each seed's trust and winner" with scenarios {
+  with_files(() => {
+    options = "--goblins 3 --rounds 3 --generations 3 --accidents 0 --seed 9"
+    expect below_heading("contest 2 ann.txt bo.txt {options}")[..7] == [
+      "2 villages of 3 generations",
+      "",
+      "Seed Trust Winner",
+      "9 0.0% Mean",
+      "10 0.0% Mean",
+      "",
+      "Trust ended high in 0, mixed in 0 and low in 2.",
+    ]
+  })
+}
+
+test "a contest refuses what a run does, in its words, even if the seeds run out" with scenarios {
+  with_files(() => {
+    mistake = each("lost", "kind blank", "kind kind", "kind typo", "--start Bob=1", "--sead 1")
+    options = "{mistake} --seed {each(1, u64.max_value())}"
+    refusal = run_command("run {options}")
+    expect refusal.exit_code == 2 and run_command("contest 2 {options}") == refusal
+  })
+}
+
+test "a contest is refused if its seeds would run out" with scenarios {
+  with_files(() => {
+    arguments = each(
+      "3 --seed 18446744073709551614",
+      "2 --seed 18446744073709551615",
+      "18446744073709551615 --seed 2",
+      "18446744073709551617 --seed 0",
+      "{i128.max_value()} --seed 2",
+    )
+
+    expect_refusal(
+      "contest {arguments}",
+      "the last seed would pass 18446744073709551615, so lower --seed or play fewer villages",
+    )
+  })
+}
+
+test "the number of villages is a whole number, at least 1" with scenarios {
+  with_files(() => {
+    expect_refusal(
+      "contest {each("0", "-1", "1.5", "few", "kind", "9".repeat(50))}",
+      "VILLAGES has to be a whole number, from 1 to as many as there are seeds from --seed on (see --help)",
+    )
+  })
+}
+
+test "the help tells of a contest, and of how to look into one of its villages" with scenarios {
+  with_files(() => {
+    help = printed(each("--help", "contest --help")).join(" ")
+    expect help.contains("VILLAGES [FILES...]") and help.contains("that village's --seed")
   })
 }

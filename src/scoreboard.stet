@@ -1,0 +1,55 @@
+// What a contest prints below its heading.
+import unicode
+import ./contest { Contest, Entrant, Outcome }
+import ./scoring
+import ./tables { trust_text }
+import ./village { Census, Setup }
+
+fn name_of(setup: Setup, entrant: Entrant) -> Text { setup.cast[entrant.kind].name }
+
+fn winners(setup: Setup, entrants: [Entrant], outcome: Outcome) -> Text {
+  var names = List<Text>()
+  for at, entrant in entrants {
+    if scoring.is_winner(outcome.finishes, at) { names.push(name_of(setup, entrant)) }
+  }
+
+  names.join(", ")
+}
+
+fn seed_table(setup: Setup, played: Contest) -> Text {
+  var rows: List<List<Text>> = [["Seed", "Trust", "Winner"]]
+  for outcome in played.outcomes {
+    rows.push([
+      "{outcome.seed}",
+      trust_text(outcome.last),
+      winners(setup, played.entrants, outcome),
+    ])
+  }
+
+  unicode.format_table(rows, [:right, :right, :left])
+}
+
+type Level = high | mixed | low
+
+// This reads the printed figure back, so that a class can check the count from the table.
+fn trust_level(census: Census) -> Level {
+  percent = trust_text(census).trim_suffix("%").to_float() else panic("trust is a number")
+  if percent >= 60.0 { :high } else if percent < 40.0 { :low } else { :mixed }
+}
+
+fn trust_line(outcomes: [Outcome]) -> Text {
+  levels = outcomes.map(outcome => trust_level(outcome.last))
+  "Trust ended high in {levels.count(level => level == :high)}, "
+    + "mixed in {levels.count(level => level == :mixed)} "
+    + "and low in {levels.count(level => level == :low)}.\n"
+}
+
+pub fn report(setup: Setup, played: Contest, generations: Int) -> Text {
+  parts: List<Text> = [
+    "{played.outcomes.size.with_noun("village")} of {generations.with_noun("generation")}\n",
+    seed_table(setup, played),
+    trust_line(played.outcomes),
+  ]
+
+  parts.join("\n")
+}
