@@ -472,3 +472,135 @@ test "the help tells of a contest, and of how to look into one of its villages" 
     expect help.contains("VILLAGES [FILES...]") and help.contains("that village's --seed")
   })
 }
+
+// Writes class.txt, with these goblins in this order.
+fn write_class(names: [Text]) {
+  goblins = names.map(name => {
+    rules = match name {
+      "Kind" | "Sweet" => "otherwise: share"
+      "Mean" | "Grim" => "otherwise: cheat"
+      "Echo" => "if they cheated: cheat\n  otherwise: share"
+      else => panic("nobody in the class wrote {name}")
+    }
+
+    "goblin {name}\n  {rules}\n"
+  })
+
+  scenarios.write_file("class.txt", goblins.join(""))
+}
+
+test "in the league, dying out later is worth more" with scenarios {
+  with_files(() => {
+    write_class(["Kind", "Mean", "Echo"])
+    command = "contest 2 class.txt --goblins 3 --rounds 3 --generations 3 --accidents 0"
+    expect_output(command, [
+      "3 goblins, 3 rounds a match, 0% accidents, 3% turnover, seed 1",
+      "Personalities: class.txt",
+      "",
+      "2 villages of 3 generations",
+      "",
+      "Seed  Trust  Winner",
+      "   1   0.0%  Mean",
+      "   2   0.0%  Mean",
+      "",
+      "Trust ended high in 0, mixed in 0 and low in 2.",
+      "",
+      "Place  Personality  Points  Wins  Survived  Began  Ended  Lasted",
+      "    1  Mean              8     2         2      1      3       3",
+      "    2  Echo              4     0         0      1      0       2",
+      "    3  Kind              0     0         0      1      0       1",
+    ])
+  })
+}
+
+test "joint winners and equal points come in the order written" with scenarios {
+  with_files(() => {
+    write_class(["Sweet", "Mean", "Kind", "Grim", "Echo"])
+    command = "contest 1 class.txt --goblins 5 --rounds 1 --generations 1 --accidents 0"
+    expect_output(command, [
+      "5 goblins, 1 round a match, 0% accidents, 3% turnover, seed 1",
+      "Personalities: class.txt",
+      "",
+      "1 village of 1 generation",
+      "",
+      "Seed  Trust  Winner",
+      "   1  60.0%  Sweet, Mean, Kind, Grim, Echo",
+      "",
+      "Trust ended high in 1, mixed in 0 and low in 0.",
+      "",
+      "Place  Personality  Points  Wins  Survived  Began  Ended  Lasted",
+      "    1  Sweet             4     1         1      1      1       1",
+      "    1  Mean              4     1         1      1      1       1",
+      "    1  Kind              4     1         1      1      1       1",
+      "    1  Grim              4     1         1      1      1       1",
+      "    1  Echo              4     1         1      1      1       1",
+    ])
+  })
+}
+
+test "a contest may end on the last seed, and a shared place uses up the next" with scenarios {
+  with_files(() => {
+    write_class(["Sweet", "Mean", "Kind", "Grim"])
+    command = "contest 2 class.txt --goblins 10 --rounds 2 --generations 2 --accidents 0 --turnover 0 --seed 18446744073709551614 --start Mean=3 --start Grim=3"
+    expect_output(command, [
+      "10 goblins, 2 rounds a match, 0% accidents, 0% turnover, seed 18446744073709551614",
+      "Personalities: class.txt; starting with Mean=3, Grim=3",
+      "",
+      "2 villages of 2 generations",
+      "",
+      "                Seed  Trust  Winner",
+      "18446744073709551614  40.0%  Mean, Grim",
+      "18446744073709551615  40.0%  Mean, Grim",
+      "",
+      "Trust ended high in 0, mixed in 2 and low in 0.",
+      "",
+      "Place  Personality  Points  Wins  Survived  Began  Ended  Lasted",
+      "    1  Mean             10     2         2      3      3       2",
+      "    1  Grim             10     2         2      3      3       2",
+      "    3  Sweet             2     0         2      2      2       2",
+      "    3  Kind              2     0         2      2      2       2",
+    ])
+  })
+}
+
+test "a personality that's alone wins, and trust that's printed as 60.0% is high" with scenarios {
+  with_files(() => {
+    write_class(["Kind"])
+    command =
+      "contest 1 class.txt --goblins 2 --rounds 1001 --generations 1 --accidents 40 --seed 19"
+    expect_output(command, [
+      "2 goblins, 1,001 rounds a match, 40% accidents, 3% turnover, seed 19",
+      "Personalities: class.txt",
+      "",
+      "1 village of 1 generation",
+      "",
+      "Seed  Trust  Winner",
+      "  19  60.0%  Kind",
+      "",
+      "Trust ended high in 1, mixed in 0 and low in 0.",
+      "",
+      "Place  Personality  Points  Wins  Survived  Began  Ended  Lasted",
+      "    1  Kind              0     1         1      2      2       1",
+    ])
+  })
+}
+
+test "a contest's size has commas, and its other numbers have none" with scenarios {
+  with_files(() => {
+    options = "kind mean --goblins 2 --rounds 1 --accidents 0 --turnover 0 --plain"
+    many = below_heading("contest 1000 {options} --generations 1")
+    expect many[0] == "1,000 villages of 1 generation"
+    expect many[1002..] == [
+      "1000 50.0% Kind, Mean",
+      "",
+      "Trust ended high in 0, mixed in 1000 and low in 0.",
+      "",
+      "Place Personality Points Wins Survived Began Ended Lasted",
+      "1 Kind 1000 1000 1000 1 1 1",
+      "1 Mean 1000 1000 1000 1 1 1",
+    ]
+
+    long = below_heading("contest 1 {options} --generations 1000")
+    expect long[0] == "1 village of 1,000 generations" and long.last() == "1 Mean 1 1 1 1 1 1000"
+  })
+}

@@ -1,6 +1,7 @@
 // What a contest prints below its heading.
 import unicode
 import ./contest { Contest, Entrant, Outcome }
+import ./league { Spread }
 import ./scoring
 import ./tables { trust_text }
 import ./village { Census, Setup }
@@ -44,11 +45,38 @@ fn trust_line(outcomes: [Outcome]) -> Text {
     + "and low in {levels.count(level => level == :low)}.\n"
 }
 
+fn spread_text(spread: Spread) -> Text {
+  if spread.least == spread.most { "{spread.least}" } else { "{spread.least}-{spread.most}" }
+}
+
+fn league_table(setup: Setup, played: Contest) -> Text {
+  var rows: List<List<Text>> = [
+    ["Place", "Personality", "Points", "Wins", "Survived", "Began", "Ended", "Lasted"],
+  ]
+
+  for row in league.rows(played) {
+    entrant = played.entrants[row.entrant]
+    rows.push([
+      "{row.place}",
+      name_of(setup, entrant),
+      "{row.points}",
+      "{row.wins}",
+      "{row.survived}",
+      "{entrant.began}",
+      spread_text(row.ended),
+      spread_text(row.lasted),
+    ])
+  }
+
+  unicode.format_table(rows, [:right, :left, :right, :right, :right, :right, :right, :right])
+}
+
 pub fn report(setup: Setup, played: Contest, generations: Int) -> Text {
   parts: List<Text> = [
     "{played.outcomes.size.with_noun("village")} of {generations.with_noun("generation")}\n",
     seed_table(setup, played),
     trust_line(played.outcomes),
+    league_table(setup, played),
   ]
 
   parts.join("\n")
