@@ -147,3 +147,10 @@ fn share_out(wished: [Size?], size: Size) -> List<Size> {
 
   goblins
 }
+
+// If `deal` leaves goblins over, returns the next larger size at which it wouldn't.
+pub fn next_even_size(cast: [Personality], size: Size, wishes: [(Text, Size)]) -> Int? {
+  (left, others) = (size - wishes.sum(wish => wish.1), cast.size - wishes.size)
+  if others == 0 or left % others == 0 { return none }
+  size + others - left % others
+}

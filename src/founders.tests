@@ -24,3 +24,21 @@ test "the village is full, and nobody's goblin is left out" (others: u8, grabber
   expect goblins.size == size and goblins.count(kind => kind == 1) == grabbers
   expect goblins.has(0) and goblins.has(2)
 }
+
+test "the next even size is the first at which those who weren't wished for are dealt the same" {
+  starters = copy cast.starters()[..5]
+  wishes: List<(Text, Size)> = starters[..each(0..5)].map(starter => (starter.name, 3))
+  size = 5 + 2 * wishes.size + each(0..12)
+  var even = size
+  loop {
+    goblins = deal(starters, even, wishes)
+    if goblins.count(kind => kind == wishes.size) == goblins.count(kind => kind == 4) { break }
+    even += 1
+  }
+
+  expect next_even_size(starters, size, wishes) == if even == size { none } else { even }
+}
+
+test "no goblins are left over if every personality is wished for" {
+  expect next_even_size(three(), 3, [("Copycat", 1), ("Sunny", 2), ("Grabber", 0)]) is none
+}

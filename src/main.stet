@@ -119,6 +119,8 @@ fn read_cast(files: [cli.File]) -> List<Personality> {
   personalities
 }
 
+fn Options.wishes(self) -> List<(Text, Size)> { @start.map(wish => (wish.name, wish.count)) }
+
 fn Options.setup(self, files: [cli.File]) -> Setup {
   claim if succeeds {
     result.founders.size == @goblins
@@ -131,8 +133,7 @@ fn Options.setup(self, files: [cli.File]) -> Setup {
   fast.wake_cores(@goblins, @rounds, core_count)
 
   personalities = read_cast(files)
-  wishes = @start.map(wish => (wish.name, wish.count))
-  first_goblins = founders.deal(personalities, @goblins, wishes) catch refusal {
+  first_goblins = founders.deal(personalities, @goblins, @wishes()) catch refusal {
     fail Refused { message: refusal.advice() }
   }
 
@@ -206,7 +207,9 @@ fn run(options: Options) -> Text {
       }
 
       played = contest.play(setup, last_seed, options.generations)
-      options.heading(files, setup) + scoreboard.report(setup, played, options.generations)
+      even_size = founders.next_even_size(setup.cast, options.goblins, options.wishes())
+      options.heading(files, setup)
+        + scoreboard.report(setup, played, options.generations, even_size)
     }
     :history(files) => {
       setup = options.setup(files)

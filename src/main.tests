@@ -604,3 +604,33 @@ test "a contest's size has commas, and its other numbers have none" with scenari
     expect long[0] == "1 village of 1,000 generations" and long.last() == "1 Mean 1 1 1 1 1 1000"
   })
 }
+
+test "--start can keep a personality out of a contest, and counts towards an even start"
+    with scenarios {
+  with_files(() => {
+    write_class(["Sweet", "Mean", "Kind", "Grim", "Echo"])
+    command = "contest 4 class.txt --goblins 12 --rounds 6 --generations 5 --accidents 20 --turnover 10 --seed 8 --start sweet=0 --start ECHO=5 --plain"
+    expect_output(command, [
+      "12 goblins, 6 rounds a match, 20% accidents, 10% turnover, seed 8",
+      "Personalities: class.txt; starting with Sweet=0, Echo=5",
+      "",
+      "4 villages of 5 generations",
+      "",
+      "Seed  Trust  Winner",
+      "   8  19.8%  Mean",
+      "   9  21.7%  Mean, Grim",
+      "  10  18.1%  Mean",
+      "  11  17.3%  Mean, Grim",
+      "",
+      "Trust ended high in 0, mixed in 0 and low in 4.",
+      "",
+      "Place  Personality  Points  Wins  Survived  Began  Ended  Lasted",
+      "    1  Mean             22     4         4      3   5-10       5",
+      "    2  Grim             18     2         4      2    2-6       5",
+      "    3  Echo              8     0         1      5    0-2     4-5",
+      "    4  Kind              0     0         0      2      0     1-2",
+      "",
+      "Some began with an extra goblin. For an even start, use --goblins 14.",
+    ])
+  })
+}

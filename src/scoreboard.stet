@@ -71,13 +71,18 @@ fn league_table(setup: Setup, played: Contest) -> Text {
   unicode.format_table(rows, [:right, :left, :right, :right, :right, :right, :right, :right])
 }
 
-pub fn report(setup: Setup, played: Contest, generations: Int) -> Text {
-  parts: List<Text> = [
+// `even_size` is the number of goblins to suggest, if the start was uneven.
+pub fn report(setup: Setup, played: Contest, generations: Int, even_size: Int?) -> Text {
+  var parts: List<Text> = [
     "{played.outcomes.size.with_noun("village")} of {generations.with_noun("generation")}\n",
     seed_table(setup, played),
     trust_line(played.outcomes),
     league_table(setup, played),
   ]
+
+  if even_size is some(goblins) {
+    parts.push("Some began with an extra goblin. For an even start, use --goblins {goblins}.\n")
+  }
 
   parts.join("\n")
 }

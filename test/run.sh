@@ -29,3 +29,32 @@ done
 # The replays of a goblin's matches add up to what the vectors counted, in a large village too.
 "$PROGRAM" matches 3 2500 --goblins 5000 > matches
 tail -n 1 matches | grep -qE '^These add up to ([0-9]+), and the village counted \1\.$'
+
+# A contest of lesson-sized villages.
+"$PROGRAM" contest 3 > contest
+diff - contest <<'END'
+200 goblins, 100 rounds a match, 5% accidents, 3% turnover, seed 1
+Personalities: the starters
+
+3 villages of 100 generations
+
+Seed  Trust  Winner
+   1  53.9%  Patience
+   2  33.1%  Wary
+   3  39.7%  Wary
+
+Trust ended high in 0, mixed in 1 and low in 2.
+
+Place  Personality  Points  Wins  Survived  Began  Ended  Lasted
+    1  Wary             46     2         3     22  60-88     100
+    2  Trickster        40     0         3     22  43-73     100
+    3  Patience         38     1         3     22  17-75     100
+    4  Copycat          32     0         3     22     22     100
+    5  Switcher         24     0         0     22      0   50-55
+    6  Sneak            18     0         0     22      0      21
+    7  Grudge           12     0         0     22      0      20
+    8  Grabber           6     0         0     23      0      15
+    9  Sunny             0     0         0     23      0       4
+
+Some began with an extra goblin. For an even start, use --goblins 207.
+END
