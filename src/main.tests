@@ -634,3 +634,92 @@ test "--start can keep a personality out of a contest, and counts towards an eve
     ])
   })
 }
+
+// What a class could work out by hand from a village's `history`. `counts` has each starter's
+// column, from the first generation to the last.
+type Worksheet { seed: Int, trust: Text, counts: Map<Text, List<Int>> }
+
+fn number_in(word: Str) -> Int { word.to_int() else panic("{word} isn't a number") }
+
+fn worksheet(options: Str, seed: Int) -> Worksheet {
+  lines =
+    printed("history {options} --seed {seed}").map(line => line.words().map(word => copy word))
+  var counts = Map<Text, List<Int>>()
+  for column in 3..lines[0].size {
+    numbers = lines[1..].map(line => number_in(line[column]))
+    if numbers[0] > 0 { counts[lines[0][column]] = numbers }
+  }
+
+  Worksheet { seed, trust: lines[lines.size - 1][1], counts }
+}
+
+// Its goblins at the end, and its generations alive. Of two such pairs, the greater is ahead.
+fn Worksheet.merit(self, name: Str) -> (Int, Int) {
+  column = @counts.get(name) else panic("{name} takes part in every village")
+  (column[column.size - 1], column.count(goblins => goblins > 0))
+}
+
+fn Worksheet.winners(self) -> List<Text> {
+  best = @counts.keys().map(name => @merit(name)).max()
+  @counts.keys().filter(name => @merit(name) == best)
+}
+
+fn Worksheet.points(self, name: Str) -> Int {
+  others = @counts.keys().filter(other => other != name).map(other => @merit(other))
+  2 * others.count(merit => merit < @merit(name)) + others.count(merit => merit == @merit(name))
+}
+
+fn range_of(numbers: [Int]) -> Text {
+  var ends: List<Text> = [0, numbers.size - 1][..].map(at => "{numbers.sorted()[at]}")
+  ends.dedup()
+  ends.join("-")
+}
+
+fn league_by_hand(sheets: [Worksheet]) -> List<Text> {
+  totals = Map.of(sheets[0].counts.keys(), name => (name, sheets.sum(sheet => sheet.points(name))))
+  var lines = List<Text>()
+  for place in 1..=totals.size {
+    for name, points in totals {
+      if totals.count((_, other) => other > points) != place - 1 { continue }
+      ended = sheets.map(sheet => sheet.merit(name).0)
+      lasted = sheets.map(sheet => sheet.merit(name).1)
+      wins = sheets.count(sheet => sheet.winners().has(name))
+      began = (sheets[0].counts.get(name) else panic("it takes part"))[0]
+      lines.push(
+        "{place} {name} {points} {wins} {ended.count(goblins => goblins > 0)} {began} "
+          + "{range_of(ended)} {range_of(lasted)}"
+      )
+    }
+  }
+
+  lines
+}
+
+type Few = Int where 1 <= it <= 5
+
+test "a contest is what a class would work out from each seed's history" (
+  villages: Few,
+  generations: Few,
+  extra_goblins: Few,
+  turnover: succession.Turnover,
+  first_seed: u32,
+  is_plain: Bool,
+) with scenarios {
+  with_files(() => {
+    options = "--goblins {9 + extra_goblins} --rounds 4 --accidents 20 --turnover {turnover} "
+      + "--generations {generations} --start Grabber=0 --start Wary=2"
+    sheets = List.filled_by(villages, at => worksheet(options, first_seed + at))
+    engine = if is_plain { "--plain" } else { "" }
+    lines = below_heading("contest {villages} {options} --seed {first_seed} {engine}")
+    parts = lines.split_where(line => line.is_empty()).map(part => copy part)
+
+    expect parts[1][1..]
+      == sheets.map(sheet => "{sheet.seed} {sheet.trust} {sheet.winners().join(", ")}")
+
+    tenths = sheets.map(sheet => number_in(sheet.trust.replace(".", "").trim_suffix("%")))
+    (high, low) = (tenths.count(trust => trust >= 600), tenths.count(trust => trust < 400))
+    expect parts[2]
+      == ["Trust ended high in {high}, mixed in {villages - high - low} and low in {low}."]
+    expect parts[3][1..] == league_by_hand(sheets)
+  })
+}
