@@ -169,7 +169,7 @@ pub fn Setup.history(self, generations: Int) -> List<Census> uses nothing {
 }
 
 // Whether two setups differ in nothing but their engines and cores.
-spec fn are_alike(setup: Setup, other: Setup) -> Bool {
+pub spec fn are_alike(setup: Setup, other: Setup) -> Bool {
   other == Setup { ..setup, engine: other.engine, cores: other.cores }
 }
 
