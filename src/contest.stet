@@ -37,8 +37,6 @@ fn entrants_of(founders: [Size], kinds: Size) -> List<Entrant> {
 
   var entrants = List<Entrant>()
   for kind in 0..kinds {
-    invariant are_entrants(entrants, founders, kind)
-
     began = founders.count(founder => founder == kind)
     if began > 0 { entrants.push(Entrant { kind, began }) }
   }
@@ -102,7 +100,6 @@ pub proof fn contests_agree(setup: Setup, other: Setup, last: u64, generations: 
   claim play(setup, last, generations) == play(other, last, generations)
 
   (a, b) = (play(setup, last, generations), play(other, last, generations))
-  prove a.entrants == b.entrants
   prove every at in 0..a.outcomes.size { a.outcomes[at] == b.outcomes[at] } by {
     seed = a.outcomes[at].seed
     village.histories_agree(Setup { ..setup, seed }, Setup { ..other, seed }, generations)

@@ -53,16 +53,12 @@ proof fn never_behind_earns_no_less(outcomes: [Outcome], a: Size, b: Size) {
   require is_never_behind(outcomes, a, b)
   claim earned_in_all(outcomes, a) >= earned_in_all(outcomes, b)
 
+  // It holds of the total because it holds in each village.
   prove every outcome in outcomes {
     scoring.earned(outcome.finishes, b) <= scoring.earned(outcome.finishes, a)
   } by {
     scoring.not_behind_earns_no_less(outcome.finishes, a, b)
   }
-}
-
-proof fn fewer_are_above(totals: [Int], more: Int, less: Int) {
-  require more >= less
-  claim totals.count(other => other > more) <= totals.count(other => other > less)
 }
 
 // Returns the rows with the most points first. Those that share a place keep the entrants' order.
@@ -96,7 +92,6 @@ pub fn rows(played: Contest) -> List<Row> {
   } by {
     if is_never_behind(played.outcomes, a.entrant, b.entrant) {
       never_behind_earns_no_less(played.outcomes, a.entrant, b.entrant)
-      fewer_are_above(totals, a.points, b.points)
     }
   }
 

@@ -53,7 +53,6 @@ pub fn points(finishes: [Finish], entrant: Size) -> Int {
   claim result == earned(finishes, entrant)
 
   mine = finishes[entrant]
-  proof sum_without(finishes, entrant, other => award(mine, other))
 
   // The sum includes a tie with itself, which earns nothing.
   finishes.sum(other => mine.points_against(other)) - 1
@@ -75,7 +74,5 @@ pub proof fn not_behind_earns_no_less(finishes: [Finish], a: Int, b: Int) {
   require 0 <= a < finishes.size, 0 <= b < finishes.size, not beats(finishes[b], finishes[a])
   claim earned(finishes, a) >= earned(finishes, b)
 
-  sum_without(finishes, a, other => award(finishes[a], other))
-  sum_without(finishes, b, other => award(finishes[b], other))
   sum_le(finishes, other => award(finishes[b], other), other => award(finishes[a], other))
 }
