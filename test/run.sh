@@ -58,3 +58,13 @@ Place  Personality  Points  Wins  Survived  Began  Ended  Lasted
 
 Some began with an extra goblin. For an even start, use --goblins 207.
 END
+
+expect_agreement contest 5 --goblins 83 --rounds 30 --generations 10 --turnover 20
+
+# In a long contest, the last village is still its seed's history, and the points still add up: each
+# village has 36 pairs, who share 2 each.
+small="--goblins 12 --rounds 5 --generations 3 --turnover 30"
+"$PROGRAM" contest 50000 $small > contest
+trust=$("$PROGRAM" history $small --seed 50000 | awk 'END { print $2 }')
+[ "$(awk '$1 == 50000 { print $2 }' contest)" = "$trust" ]
+[ "$(grep -A 9 '^Place' contest | awk '{ total += $3 } END { print total }')" = 3600000 ]
