@@ -62,6 +62,51 @@ for both rounds. Join clues with `and`. A clue about a round that hasn't been pl
 Name as many files as you like, such as one for each student. If you name any, only their goblins
 play. The village is shared evenly among them, apart from what `--start NAME=N` asks for.
 
+## Whose goblin won?
+
+One run can mislead, since another seed may have another winner. `contest VILLAGES [FILES...]` takes
+`run`'s options, and plays that many villages. The first has `--seed`, and each next one has the next
+seed. Below its heading, `tmp/goblins contest 3` prints:
+
+```text
+3 villages of 100 generations
+
+Seed  Trust  Winner
+   1  53.9%  Patience
+   2  33.1%  Wary
+   3  39.7%  Wary
+
+Trust ended high in 0, mixed in 1 and low in 2.
+
+Place  Personality  Points  Wins  Survived  Began  Ended  Lasted
+    1  Wary             46     2         3     22  60-88     100
+    2  Trickster        40     0         3     22  43-73     100
+    3  Patience         38     1         3     22  17-75     100
+    4  Copycat          32     0         3     22     22     100
+    5  Switcher         24     0         0     22      0   50-55
+    6  Sneak            18     0         0     22      0      21
+    7  Grudge           12     0         0     22      0      20
+    8  Grabber           6     0         0     23      0      15
+    9  Sunny             0     0         0     23      0       4
+
+Some began with an extra goblin. For an even start, use --goblins 207.
+```
+
+- In a village, a personality finishes ahead of another if it has more goblins in the last
+  generation. If both have none, the one that was alive later is ahead. Otherwise they tie. The
+  winners are those that nobody finished ahead of. One that starts with no goblins takes no part.
+- It gets 2 points for each that it finished ahead of, and 1 for each other that it tied with. Equal
+  points share a place.
+- Wins counts the villages that it won, alone or jointly, and Survived those whose last generation
+  had it. Began and Ended are its goblins in the first and the last generation, and Lasted is the last
+  generation in which it had any. `60-88` is the least and the most over the villages.
+- Trust is the last generation's. High is 60.0% or more, and low is under 40.0%.
+
+To look into one village, give any other command the same files and options, with that row's seed:
+
+    tmp/goblins run --seed 2        # the chart of the village in which trust fell to 33.1%
+    tmp/goblins history --seed 2    # its numbers, which the league was worked out from
+
 ## Check the candy
 
 Give these the same files, in the same order, and the same options as the run that you're checking.
@@ -72,8 +117,9 @@ Give these the same files, in the same order, and the same options as the run th
     tmp/goblins replay 26 60 190    # one match: each round's rules, accidents and candy
     tmp/goblins run --plain         # the same history, played one match at a time
 
-`run`, `standings`, `matches` and `replay` begin by saying which village it is. If your check's
-heading isn't your run's, you've changed or left out a file or an option.
+`run`, `standings`, `matches` and `replay` begin by saying which village it is, and `contest` by
+saying which is its first. If your check's heading isn't your run's, you've changed or left out a
+file or an option.
 
 ```text
 200 goblins, 100 rounds a match, 5% accidents, 3% turnover, seed 7
@@ -93,6 +139,9 @@ EPYC:
 |------------------------------|---------|-----------|--------|
 | 300 lessons, one at a time   | 2.1 s   | 4.2 s     | 2.7 MB |
 | A lesson with 3,000 goblins  | 0.6 s   | 1.7 s     | 3.3 MB |
+
+A contest takes as long as a run for each village. It prints nothing until the end, and until then
+it keeps about 1 KB for each village of a class's goblins.
 
 Two thirds of the playing is rolling the accidents, in src/dice.stet. The compiler decides which
 functions get a version for AVX-512, and a small edit can change its mind. So after one, see that
@@ -121,6 +170,14 @@ Proved:
 - The ranking lists each goblin once, from richest to poorest. Within the turnover, each of the
   poorest copies the goblin as far from the top, if that one earned more. Nobody else copies anyone,
   and the village keeps its size.
+- A contest has one village for each seed in turn. Each one's last generation, and how each
+  personality ended and how long it lasted, are those of that seed's own history, with or without
+  `--plain`. Just the personalities that start with goblins take part. The seeds are only said to
+  run out if the last would pass 18446744073709551615.
+- A village's winners and points follow the rules above, and every pair shares exactly 2 points. The
+  league lists each personality once, with its total, by points and then in the order written. A
+  place is one more than the number with more points. One that never finishes behind another is
+  never placed below it.
 - Cheating pays more in any one round, but nothing earns a pair as much as sharing.
 
 Where the proofs stop:
@@ -140,4 +197,7 @@ Only tested:
 - Reading the command line, cutting a file into goblins, rules and clues, matching names, and naming
   the line of a mistake. That includes handing the right rules, `--start`, generation and goblins
   to the proved parts.
+- The league's Wins, Survived, Ended and Lasted, the count of how trust ended, the advice for an even
+  start, and handing a contest its seeds and generations. Its seed rows and league are also compared
+  with what a class would work out from each seed's `history`.
 - All that's printed: the heading, the chart, trust as a percentage, the tables and the replays.
