@@ -22,6 +22,8 @@ None.
    and that seed, with or without `--plain`, however many villages came before it.
 10. The league is fair: every pair of personalities shares exactly 2 points in each village, and one
     that never finishes behind another is never placed below it.
+11. With `--with-starters`, my files have exactly the history that they have when what `starters`
+    prints is saved to a file and named before them.
 
 ## Other rules that a user would notice
 - An accident is a move that's made wrongly, and not one that's seen wrongly.
@@ -29,9 +31,12 @@ None.
 - `run`, `contest`, `standings`, `matches` and `replay` begin with the same heading: the settings,
   the personalities, and an empty line. A contest's has its first seed. `history`, `starters` and a
   refusal have none. `--plain` and `--generations` don't show in it.
-- The heading names the files as they were typed, in that order, or else "the starters". Then it
-  gives any `--start`, spelled as in the goblin's file, in the order that the personalities were
-  written.
+- The heading names "the starters" if they're in the village, and then the files as they were typed,
+  in that order, as in "the starters, mine.txt". Then it gives any `--start`, spelled as in the
+  goblin's file, in the order that the personalities were written.
+- With `--with-starters`, the starters count as written before the first file, wherever the option
+  stands. A file's goblin that has a starter's name is refused like any repeated name, even if
+  `--start` gives that name 0. With no files the option changes nothing, not even the heading.
 - To keep the heading to two lines that can't mislead, what a terminal would act on in a file's name
   is escaped, as in a refusal, and a file that's called `the starters` is put in quotes.
 - Generations, goblins and rounds are numbered from 1. A goblin keeps its number when it copies
