@@ -27,9 +27,10 @@ data Options {
   accidents: accidents.Percent = 5.0,  // percentage of moves that go wrong
   // percentage of goblins who copy a richer one in each generation
   turnover: succession.Turnover = 3,
-  seed: u64 = 1,      // another seed gives other accidents
-  start: List<Wish>,  // start with N goblins of this personality
-  plain: Bool,        // play one match at a time, which is slower and gives the same results
+  seed: u64 = 1,        // another seed gives other accidents
+  start: List<Wish>,    // start with N goblins of this personality
+  with_starters: Bool,  // let the starter goblins join those of the files, and come first
+  plain: Bool,          // play one match at a time, which is slower and gives the same results
   command: Command,
 } where is_countable(goblins, rounds), "that many goblins and rounds make too much candy to count"
 
@@ -99,10 +100,10 @@ fn is_countable(goblins: Int, rounds: Int) -> Bool {
 // Something that the user has to mend.
 type Refused { message: Text }
 
-fn read_cast(files: [cli.File]) -> List<Personality> {
-  if files.is_empty() { return cast.starters() }
+fn Options.has_starters(self, files: [cli.File]) -> Bool { @with_starters or files.is_empty() }
 
-  var personalities = List<Personality>()
+fn Options.read_cast(self, files: [cli.File]) -> List<Personality> {
+  var personalities = if @has_starters(files) { cast.starters() } else { List<Personality>() }
   for file in files {
     bytes = io.read(file.path()) catch e { fail Refused { message: "{e}" } }
     found = cast.parse(cast.decode(bytes), personalities) catch mistake {
@@ -132,7 +133,7 @@ fn Options.setup(self, files: [cli.File]) -> Setup {
   core_count = if @plain { 1 } else { cores.count() }
   fast.wake_cores(@goblins, @rounds, core_count)
 
-  personalities = read_cast(files)
+  personalities = @read_cast(files)
   first_goblins = founders.deal(personalities, @goblins, @wishes()) catch refusal {
     fail Refused { message: refusal.advice() }
   }
@@ -168,20 +169,22 @@ fn Options.starts(self, personalities: [Personality]) -> List<Text> {
   wishes.sorted().map(((kind, count)) => "{personalities[kind].name}={count}")
 }
 
-const no_files = "the starters"
+const starters_label = "the starters"
 
-fn files_text(files: [cli.File]) -> Text {
-  if files.is_empty() { return no_files }
+// Says where the personalities came from, in the order of the cast.
+fn Options.sources_text(self, files: [cli.File]) -> Text {
+  // A file that has the label for its name is quoted, or it could pass for the starters.
+  var names = files.map(file => {
+    if file.text() == starters_label { "\"{starters_label}\"" } else { "{file.text()}" }
+  })
 
-  // A file of that name is quoted, or leaving it out wouldn't change the heading.
-  files
-    .map(file => if file.text() == no_files { "\"{no_files}\"" } else { "{file.text()}" })
-    .join(", ")
+  if @has_starters(files) { names.insert(0, starters_label) }
+  names.join(", ")
 }
 
 // Says which village this is, so that a class can see that it's checking the one that it ran.
 fn Options.heading(self, files: [cli.File], setup: Setup) -> Text {
-  var sources = "Personalities: {files_text(files)}"
+  var sources = "Personalities: {@sources_text(files)}"
   if not @start.is_empty() {
     sources.add("; starting with {@starts(setup.cast).join(", ")}")
   }

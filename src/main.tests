@@ -723,3 +723,134 @@ test "a contest is what a class would work out from each seed's history" (
     expect parts[3][1..] == league_by_hand(sheets)
   })
 }
+
+const peacemaker = """
+  goblin Peacemaker
+    at first: share
+    if I cheated two rounds ago and they cheated: share
+    if they cheated: cheat
+    otherwise: share
+
+  """
+
+test "--with-starters lets my goblin meet the starters" with scenarios {
+  with_files(() => {
+    scenarios.write_file("mine.txt", peacemaker)
+    expect_output("history mine.txt --with-starters --generations 5", [
+      "Generation  Trust    Candy  Sunny  Grabber  Copycat  Patience  Grudge  Switcher  Sneak  Wary  Trickster  Peacemaker",
+      "         1  46.4%  8446255     20       20       20        20      20        20     20    20         20          20",
+      "         2  42.9%  8158469     14       26       20        20      20        20     20    20         20          20",
+      "         3  39.8%  7894381      8       27       20        20      25        20     20    20         20          20",
+      "         4  36.7%  7630394      2       27       20        20      26        20     20    25         20          20",
+      "         5  34.7%  7454093      0       27       20        20      26        16     20    31         20          20",
+    ])
+  })
+}
+
+test "the starters come before every file, even one that's named before the option" with scenarios {
+  with_files(() => {
+    scenarios.write_file("zed.txt", "goblin Zed\n  if they shared: cheat\n  otherwise: share\n")
+    scenarios.write_file(
+      "ann.txt",
+      "goblin Ann\n  at first: cheat\n  if they cheated: cheat\n  otherwise: share\n",
+    )
+    command = "history zed.txt --with-starters ann.txt --goblins 21 --rounds 20 --generations 4 --turnover 10 --seed 7 --plain"
+    expect_output(command, [
+      "Generation  Trust  Candy  Sunny  Grabber  Copycat  Patience  Grudge  Switcher  Sneak  Wary  Trickster  Zed  Ann",
+      "         1  46.7%  18048      2        2        2         2       2         2      2     2          2    2    1",
+      "         2  33.3%  15591      0        4        2         2       3         2      2     2          2    1    1",
+      "         3  26.8%  14133      0        5        2         2       4         1      2     3          1    0    1",
+      "         4  26.5%  13640      0        5        2         3       6         0      1     3          0    0    1",
+    ])
+  })
+}
+
+test "with --with-starters, --start can name a starter" with scenarios {
+  with_files(() => {
+    scenarios.write_file("mine.txt", peacemaker)
+    command = "history --with-starters mine.txt --start sunny=0 --start Peacemaker=5 --goblins 30 --generations 3"
+    expect_output(command, [
+      "Generation  Trust   Candy  Sunny  Grabber  Copycat  Patience  Grudge  Switcher  Sneak  Wary  Trickster  Peacemaker",
+      "         1  41.0%  174595      0        4        3         3       3         3      3     3          3           5",
+      "         2  39.1%  171398      0        4        3         3       3         2      3     4          3           5",
+      "         3  37.6%  168281      0        4        3         3       3         1      3     5          3           5",
+    ])
+  })
+}
+
+test "with no files, --with-starters changes nothing" with scenarios {
+  with_files(() => {
+    expect_output("standings 1 {each("--with-starters", "")} --goblins 9", [
+      "9 goblins, 100 rounds a match, 5% accidents, 3% turnover, seed 1",
+      "Personalities: the starters",
+      "",
+      "Place  Goblin       Candy  Copies",
+      "    1  Grabber 2     1903",
+      "    2  Grudge 5      1805",
+      "    3  Wary 8        1749",
+      "    4  Sneak 7       1721",
+      "    5  Copycat 3     1600",
+      "    6  Trickster 9   1573",
+      "    7  Switcher 6    1519",
+      "    8  Patience 4    1450",
+      "    9  Sunny 1       1243  Grabber 2",
+    ])
+  })
+}
+
+test "a starter's name is only taken with --with-starters, even if --start gives it 0"
+    with scenarios {
+  with_files(() => {
+    scenarios.write_file(
+      "mine.txt",
+      "goblin Mine\n  otherwise: share\n\n# not so sunny\ngoblin SUNNY\n  otherwise: cheat\n",
+    )
+    expect_refusal(
+      "history mine.txt --with-starters --start Sunny=0",
+      "mine.txt, line 5: another goblin already has this name",
+    )
+    expect_output("history mine.txt --goblins 4 --rounds 10 --accidents 0 --generations 3", [
+      "Generation  Trust  Candy  Mine  SUNNY",
+      "         1  50.0%    280     2      2",
+      "         2  25.0%    210     1      3",
+      "         3   0.0%    120     0      4",
+    ])
+  })
+}
+
+test "the starters need room too, and don't make up for a file with no goblins" with scenarios {
+  with_files(() => {
+    scenarios.write_file("mine.txt", peacemaker)
+    expect_refusal(
+      "run mine.txt --with-starters --goblins 9",
+      "there aren't enough goblins for every personality to have one, so raise --goblins",
+    )
+
+    scenarios.write_file("empty.txt", "# my goblin goes here\n")
+    expect_refusal("contest 2 empty.txt --with-starters", "empty.txt has no goblins in it")
+  })
+}
+
+test "with --with-starters, the heading names the starters before the files" with scenarios {
+  with_files(() => {
+    options: List<Text> = ["bo.txt", "--with-starters", "kind", "--goblins=12", "--rounds=1"]
+    expect shared_heading(options + ["--start=echo=2", "--start=WARY=0"])[1]
+      == "Personalities: the starters, bo.txt, kind; starting with Wary=0, Echo=2"
+  })
+}
+
+test "leaving out --with-starters or a file changes the heading" with scenarios {
+  with_files(() => {
+    file: Text = each("mine", "the starters", "the starters, mine")
+    scenarios.write_file(file, peacemaker)
+    choices: List<List<Text>> = [[file, "--with-starters"], [file], ["--with-starters"]]
+    headings = choices.map(given => shared_heading(given + ["--goblins=10", "--rounds=1"]))
+    expect Set.of(headings).size == choices.size
+  })
+}
+
+test "the help tells of --with-starters" with scenarios {
+  with_files(() => {
+    expect options_of("").has("--with-starters") and options_of("run").has("--with-starters")
+  })
+}
