@@ -854,3 +854,66 @@ test "the help tells of --with-starters" with scenarios {
     expect options_of("").has("--with-starters") and options_of("run").has("--with-starters")
   })
 }
+
+// Few enough names that some are repeated. The last two are starters'.
+table Name  | spelling: Str {
+  ann       | "Ann"
+  bo        | "Bo"
+  cy        | "Cy"
+  di        | "Di"
+  ed        | "Ed"
+  zoe       | "Zoë"
+  sunny     | "sUNNY"
+  trickster | "Trickster"
+}
+
+// Each goblin has a name and one rule.
+type GoblinFile = List<(Name, personality.Clue, candy.Move)> where it.size <= 2
+type GoblinFiles = List<GoblinFile> where it.size <= 3
+
+// Returns the names of the files.
+fn write_goblin_files(contents: GoblinFiles) -> List<Text> {
+  var files = List<Text>()
+  for at, content in contents {
+    goblins = content.map(((name, clue, move)) => {
+      "goblin {name.spelling}\n{cast.condition_text(:all_of([clue]))}: {move}\notherwise: share\n"
+    })
+
+    files.push("{at}.txt")
+    scenarios.write_file(files[at], goblins.join(""))
+  }
+
+  files
+}
+
+test "--with-starters, wherever it stands, is like naming the saved starters first" (
+  contents: GoblinFiles,
+  start: (Name, Few)?,
+  extra_goblins: Few,
+  seed: u32,
+  is_plain: Bool,
+) with scenarios {
+  with_files(() => {
+    scenarios.write_file("saved", run_command("starters").stdout)
+    files = write_goblin_files(contents)
+    command =
+      sim.one_of(["run", "contest 2", "history", "standings 2", "matches 2 10", "replay 2 10 1"])
+
+    var options: List<Text> = [
+      "--goblins={9 + 2 * extra_goblins}",
+      "--rounds=4",
+      "--generations=3",
+      "--accidents=20",
+      "--turnover=20",
+      "--seed={seed}",
+    ]
+    if start is some((name, count)) { options.push("--start={name.spelling}={count - 1}") }
+    if is_plain { options.push("--plain") }
+
+    var words = command.words().map(word => copy word) + files + options
+    words.insert(Sim.below(words.size + 1), "--with-starters")
+    saved = run_command("{command} saved {(files + options).join(" ")}")
+    stdout = saved.stdout.replace("Personalities: saved", "Personalities: the starters")
+    expect run_command(words.join(" ")) == CommandResult { ..saved, stdout }
+  })
+}
