@@ -130,6 +130,14 @@ fn Options.setup(self, files: [cli.File]) -> Setup {
       and (result.engine == :plain) == @plain
   }
 
+  // The starters come first, and don't make up for a file that has no goblins.
+  claim if succeeds and @with_starters {
+    result.cast.size >= cast.starters().size + files.size
+      and result.cast[..cast.starters().size] == cast.starters()
+  }
+
+  claim if succeeds and files.is_empty() { result.cast == cast.starters() }
+
   core_count = if @plain { 1 } else { cores.count() }
   fast.wake_cores(@goblins, @rounds, core_count)
 
