@@ -68,3 +68,12 @@ small="--goblins 12 --rounds 5 --generations 3 --turnover 30"
 trust=$("$PROGRAM" history $small --seed 50000 | awk 'END { print $2 }')
 [ "$(awk '$1 == 50000 { print $2 }' contest)" = "$trust" ]
 [ "$(grep -A 9 '^Place' contest | awk '{ total += $3 } END { print total }')" = 3600000 ]
+
+# In a lesson, and in a large village, --with-starters is like naming the saved starters first.
+"$PROGRAM" starters > starters.txt
+printf 'goblin Mine\n  at first: cheat\n  if they cheated: cheat\n  otherwise: share\n' > mine.txt
+for size in "" "--goblins 3000 --generations 5"; do
+  "$PROGRAM" history starters.txt mine.txt $size > saved
+  "$PROGRAM" history mine.txt --with-starters $size > joined
+  diff saved joined
+done
