@@ -45,7 +45,6 @@ the class what will happen if they change one thing:
 
 ## Write a goblin
 
-    tmp/goblins starters > tmp/starters.txt
     cat > tmp/mine.txt <<'END'
     goblin Peacemaker
       at first: share
@@ -53,14 +52,17 @@ the class what will happen if they change one thing:
       if they cheated: cheat
       otherwise: share
     END
-    tmp/goblins run tmp/starters.txt tmp/mine.txt
+    tmp/goblins run tmp/mine.txt --with-starters
 
 A goblin follows the first line that fits, and has to end with `otherwise`. A clue is `I` or `they`,
 then `shared` or `cheated`. That's about the last round, unless you add `two rounds ago`, or `twice`
 for both rounds. Join clues with `and`. A clue about a round that hasn't been played is false.
+`tmp/goblins starters` prints the starter goblins, to learn from or to save and change.
 
 Name as many files as you like, such as one for each student. If you name any, only their goblins
-play. The village is shared evenly among them, apart from what `--start NAME=N` asks for.
+play, unless you add `--with-starters`. Then the starters play too and come first, so your goblins
+can't have their names. The village is shared evenly among all who play, apart from what
+`--start NAME=N` asks for, which may name a starter too.
 
 ## Whose goblin won?
 
@@ -164,6 +166,8 @@ Proved:
 - A goblin means to make the move of its first rule that fits, or else its `otherwise`. Each clue
   means what "Write a goblin" says, and only its own words give it. An `if` or `at first` rule is
   refused as useless exactly when it could never decide a move. An `otherwise` isn't checked.
+- With `--with-starters`, a village's personalities begin with the starters, unchanged and in their
+  usual order. With no files they're just the starters, with or without the option.
 - The first generation has `--goblins` goblins. Each `--start` is met, and the other personalities
   share the rest evenly, with at least one each. It's only refused if that can't be done, or if
   `--start` names a personality twice.
@@ -197,6 +201,9 @@ Only tested:
 - Reading the command line, cutting a file into goblins, rules and clues, matching names, and naming
   the line of a mistake. That includes handing the right rules, `--start`, generation and goblins
   to the proved parts.
+- That with `--with-starters` the files' goblins follow the starters in the order written, and can't
+  have their names. Each command's answer is compared with the one that it gives when the starters
+  are saved to a file and named first.
 - The league's Wins, Survived, Ended and Lasted, the count of how trust ended, the advice for an even
   start, and handing a contest its seeds and generations. Its seed rows and league are also compared
   with what a class would work out from each seed's `history`.
