@@ -157,53 +157,55 @@ candy is the sum of its payoffs. Read that first, since the main proofs are abou
 
 Proved:
 - The vector version and the plain one both give exactly the rulebook's candy and count of shares,
-  for any personalities, size and number of cores, whatever earlier generations left behind.
-- The same personalities, settings and seed give the same history, with or without `--plain`, and a
-  generation that's reached again is the one in that history. `--plain` never plays with vectors.
-  The code that plays a history can't reach a clock, a file or any randomness but the seed's.
+  in every generation, for any personalities, size and number of cores.
+- The same personalities, settings and seed give the same history, with or without `--plain`. When
+  you check a generation, it's the one in that history. `--plain` never plays with vectors. The code
+  that plays a history can't reach a clock, a file or any randomness but the seed's.
 - A replay has the moves and accidents of the match that was counted, from either side. A goblin's
   replayed matches, one with each other goblin, add up to its candy.
 - A goblin means to make the move of its first rule that fits, or else its `otherwise`. Each clue
-  means what "Write a goblin" says, and only its own words give it. An `if` or `at first` rule is
-  refused as useless exactly when it could never decide a move. An `otherwise` isn't checked.
-- With `--with-starters`, a village's personalities begin with the starters, unchanged and in their
-  usual order. With no files they're just the starters, with or without the option.
+  means what "Write a goblin" says, and no other words are taken for a clue. An `if` or `at first`
+  rule is refused as useless exactly when it could never decide a move. An `otherwise` isn't checked.
+- With `--with-starters`, the personalities begin with the same starters that play when no file is
+  named, in the same order. With no files they're just the starters, with or without the option.
 - The first generation has `--goblins` goblins. Each `--start` is met, and the other personalities
-  share the rest evenly, with at least one each. It's only refused if that can't be done, or if
-  `--start` names a personality twice.
+  share the rest evenly, with at least one each. Sharing them out only fails if that can't be done,
+  or if `--start` names an unknown personality, or the same one twice.
 - The ranking lists each goblin once, from richest to poorest. Within the turnover, each of the
   poorest copies the goblin as far from the top, if that one earned more. Nobody else copies anyone,
   and the village keeps its size.
 - A contest has one village for each seed in turn. Each one's last generation, and how each
   personality ended and how long it lasted, are those of that seed's own history, with or without
-  `--plain`. Just the personalities that start with goblins take part. The seeds are only said to
-  run out if the last would pass 18446744073709551615.
-- A village's winners and points follow the rules above, and every pair shares exactly 2 points. The
-  league lists each personality once, with its total, by points and then in the order written. A
-  place is one more than the number with more points. One that never finishes behind another is
-  never placed below it.
+  `--plain`. Just the personalities that start with goblins take part. The seeds run out exactly
+  when the last would pass 18446744073709551615.
+- Each village's winners and points are as "Whose goblin won?" says, and every pair of personalities
+  shares exactly 2 points there.
+- The league lists each personality once, with its total points. The most come first, and equals
+  come in the order written. A personality's place is one more than the number that have more
+  points. If it never finishes behind another, it's never placed below that one.
 - Cheating pays more in any one round, but nothing earns a pair as much as sharing.
 
 Where the proofs stop:
 - They cover runs that finish. Some indexes, sums and sizes are checked at run time, where a failure
-  would stop the program. That none does is only tested.
+  would stop the program. That none does is only tested, and so is that good files and options are
+  accepted.
 - They end at the numbers, before those are printed.
-- The rulebook shares the payoff table, the random digits behind accidents, and the picking of each
-  generation's luck with the code. A slip there would change both.
+- The rulebook uses the program's own payoff table, and its own way of making random numbers from
+  the seed and the generation. A slip there would change both, and no proof would notice.
 - They trust Stet's compiler and libraries, and that parallel work has a plain loop's result. So
   test/run.sh and slow/lesson.sh also compare the built program with `--plain`.
 
 Only tested:
-- Those shared parts. Whole histories are compared with a separate model of the village, which has
-  its own payoffs but borrows the program's accidents and lots. One lesson's history is also pinned
-  by a checksum.
+- That the payoffs are 3, 1, 5 and 0, and that each seed and generation has its own accidents. Whole
+  histories are compared with a separate model of the village, which has its own payoffs but borrows
+  the program's accidents and lots. One lesson's history is also pinned by a checksum.
 - That accidents and lots are fair, and that a percentage becomes the right chance.
 - Reading the command line, cutting a file into goblins, rules and clues, matching names, and naming
   the line of a mistake. That includes handing the right rules, `--start`, generation and goblins
   to the proved parts.
-- That with `--with-starters` the files' goblins follow the starters in the order written, and can't
-  have their names. Each command's answer is compared with the one that it gives when the starters
-  are saved to a file and named first.
+- That the starters who play are the ones that `starters` prints. With `--with-starters`, that the
+  files' goblins follow them in the order written, and can't have their names. Each command's answer
+  is compared with the one that it gives when the starters are saved to a file and named first.
 - The league's Wins, Survived, Ended and Lasted, the count of how trust ended, the advice for an even
   start, and handing a contest its seeds and generations. Its seed rows and league are also compared
   with what a class would work out from each seed's `history`.
