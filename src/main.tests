@@ -309,6 +309,39 @@ test "a file that can't be used is named" with scenarios {
   })
 }
 
+const no_hash =
+  "a name can't have \"#\" in it, so leave it out, or put a space before it to begin a comment"
+
+test "a # that touches a name is refused at its line" with scenarios {
+  with_files(() => {
+    scenarios.write_file(
+      "bots.txt",
+      "goblin Bot#1\n  otherwise: share\ngoblin Bot#2\n  otherwise: cheat\n",
+    )
+    expect_refusal("history bots.txt", "bots.txt, line 1: {no_hash}")
+
+    scenarios.write_file(
+      "mine.txt",
+      "# My two goblins\ngoblin Kind\n  otherwise: share\n\nGOBLIN Sunny#\n  otherwise: cheat\n",
+    )
+    expect_refusal("contest 2 mine.txt --with-starters", "mine.txt, line 5: {no_hash}")
+  })
+}
+
+test "any other # begins a comment" with scenarios {
+  with_files(() => {
+    scenarios.write_file(
+      "mine.txt",
+      "#goblin Old#1\ngoblin Kind #1\n  otherwise: share# always\ngoblin Mean\t#2\n  otherwise: cheat#never\n",
+    )
+    expect_output("history mine.txt --goblins 2 --rounds 2 --accidents 0 --generations 2", [
+      "Generation  Trust  Candy  Kind  Mean",
+      "         1  50.0%     10     1     1",
+      "         2   0.0%      4     0     2",
+    ])
+  })
+}
+
 const save_as_utf8 = "this isn't UTF-8 text, so save the file as UTF-8"
 
 test "a file in another encoding is refused with the line to mend" with scenarios {
