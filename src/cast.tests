@@ -71,6 +71,35 @@ test "a name can't be taken from an earlier file" {
   }
 }
 
+// Any letter may be drawn, but the two signs that mean something in a file are drawn most.
+type NamePart = letter(Char) | hash | colon
+
+fn NamePart.char(self) -> Char {
+  match self {
+    :letter(letter) => letter
+    :hash => '#'
+    :colon => ':'
+  }
+}
+
+test "a goblin has the whole name that was written, or its line is refused" (
+  parts: List<NamePart>,
+) {
+  letters = parts.map(part => part.char()).filter(c => not c.is_space() and c != '\u{feff}')
+  word = letters.map(letter => "{letter}").join("")
+  comment = sim.one_of(["", " # mine", "\t#2", "\u{a0}#"])
+  text = "\n{sim.one_of(["goblin ", " GOBLIN\t"])}{word}{comment}\notherwise: share"
+
+  name = word.trim_suffix(":")
+  goblins = parse(text) catch mistake {
+    expect mistake.line == 2
+    expect name.is_empty() or name.chars.any(c => c == '#' or c.is_unsafe_to_print())
+    return
+  }
+
+  expect goblins.map(goblin => goblin.name) == [name]
+}
+
 test "a rule that's written out reads back the same" (first: Clue, second: Clue?, move: Move) {
   var clues: List<Clue> = [first]
   if second is some(clue) { clues.push(clue) }
