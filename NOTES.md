@@ -24,6 +24,7 @@ None.
     that never finishes behind another is never placed below it.
 11. With `--with-starters`, my files have exactly the history that they have when what `starters`
     prints is saved to a file and named before them.
+12. My goblin plays under the whole name that I wrote, or I'm told which line to mend.
 
 ## Other rules that a user would notice
 - An accident is a move that's made wrongly, and not one that's seen wrongly.
@@ -53,9 +54,12 @@ None.
   files. Two names that only look alike are different names.
 - No encoding but UTF-8 is read. A file is refused at the first line that has other bytes, even in a
   comment, and before any other mistake in that file. That's line 1 for UTF-16 with a byte order mark.
-- `#` begins a comment. A line ends at any of Unicode's line breaks, such as a lone CR or a word
-  processor's soft return, and they all count towards a mistake's line number. Byte order marks are
-  ignored wherever they are, so files can be joined.
+- One colon may follow a name, as in `goblin Zoë:`, and isn't part of it.
+- A `#` that touches a name, or that colon, is refused before anything else about the name is looked
+  at. Any of Unicode's spaces before it makes it a comment.
+- A line ends at any of Unicode's line breaks, such as a lone CR or a word processor's soft return,
+  and they all count towards a mistake's line number. Byte order marks are ignored wherever they
+  are, so files can be joined.
 - A rule that could never be used is refused as a mistake, and so is a file with no goblins. Only the
   first mistake is reported. A goblin needs its `otherwise` even if the rules above cover everything.
 - Trust counts the moves that were made, accidents included. It's printed as 0.0% or 100.0% only if

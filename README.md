@@ -59,6 +59,9 @@ then `shared` or `cheated`. That's about the last round, unless you add `two rou
 for both rounds. Join clues with `and`. A clue about a round that hasn't been played is false.
 `tmp/goblins starters` prints the starter goblins, to learn from or to save and change.
 
+`#` begins a comment. A name is one word and can't have a `#` in it, so `goblin Bot#1` is refused. To
+put a comment after a name, leave a space before the `#`.
+
 Name as many files as you like, such as one for each student. If you name any, only their goblins
 play, unless you add `--with-starters`. Then the starters play too and come first, so your goblins
 can't have their names. The village is shared evenly among all who play, apart from what

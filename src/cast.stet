@@ -17,6 +17,7 @@ pub table Problem | advice: Str {
   not_utf8        | "this isn't UTF-8 text, so save the file as UTF-8"
   no_goblin       | "begin with a line like \"goblin Snik\""
   bad_name        | "a goblin's name is one word, as in \"goblin Snik\""
+  hash_in_name    | "a name can't have \"#\" in it, so leave it out, or put a space before it to begin a comment"
   name_taken      | "another goblin already has this name"
   bad_rule        | "a rule looks like \"at first: share\", \"if they cheated: cheat\" or \"otherwise: share\""
   bad_move        | "the move after the colon has to be \"share\" or \"cheat\""
@@ -48,12 +49,18 @@ pub fn parse(text: Str, earlier: [Personality] = []) -> List<Personality> {
   var goblins = List<Personality>(), draft: Draft? = none
   for index, whole_line in tidied(text).lines() {
     line = index + 1
-    code = whole_line.cut('#').0
+    (code, comment) = whole_line.cut('#')
     words = unicode.words(code)
     [first_word, ..] = words else continue
 
     if first_word.equals_no_case_ascii("goblin") {
       require_finished(draft)
+
+      // A # that touches the name may be meant as part of it, so it can't begin a comment.
+      if comment is not none and words[1..].last() is some(last) and code.ends_with(last) {
+        fail Mistake { line, problem: :hash_in_name }
+      }
+
       name = parse_name(words[1..]) else fail Mistake { line, problem: :bad_name }
       if not names.add(unicode.name_key(name)) { fail Mistake { line, problem: :name_taken } }
       draft = Draft { line, name }

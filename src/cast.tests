@@ -43,6 +43,12 @@ test "each mistake names its line" {
     ("goblin :", 1, :bad_name),
     ("goblin Big Bob", 1, :bad_name),
     ("goblin \u{1b}[2J", 1, :bad_name),
+    ("goblin #1", 1, :bad_name),
+    ("goblin#1", 1, :bad_name),
+    ("goblin C# # sharp", 1, :hash_in_name),
+    ("goblin C:#1", 1, :hash_in_name),
+    ("goblin Big Bob#1", 1, :hash_in_name),
+    ("goblin A\notherwise: share\ngoblin A#2", 3, :hash_in_name),
     ("goblin A\notherwise: share\ngoblin a", 3, :name_taken),
     ("goblin A\nshare", 2, :bad_rule),
     ("goblin A\nwhen they shared: share", 2, :bad_rule),
@@ -59,6 +65,7 @@ test "each mistake names its line" {
     ("goblin A\notherwise: share\n\nat first: cheat", 4, :after_otherwise),
     ("\ngoblin A\nat first: cheat", 2, :no_otherwise),
     ("goblin A\ngoblin B\notherwise: share", 1, :no_otherwise),
+    ("goblin A\ngoblin B#", 1, :no_otherwise),
   )
 
   expect parse(text) fails Mistake { line, problem }
