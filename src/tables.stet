@@ -3,8 +3,24 @@ import unicode { Align }
 import ./succession
 import ./village { Census, Generation, Setup }
 
-// A percentage with one decimal. It's only 0.0% or 100.0% if that's exact.
+// Whether a class that works it out by hand gets this many tenths of a percent. That's the nearest,
+// with a half going up, but it's only none or all if that's exact.
+spec fn is_rounded(tenths: Int, shares: Int, moves: Int) -> Bool {
+  if shares == 0 { return tenths == 0 }
+  if shares == moves { return tenths == 1000 }
+
+  1 <= tenths <= 999
+    and (tenths == 1 or (2 * tenths - 1) * moves <= 2000 * shares)
+    and (tenths == 999 or 2000 * shares < (2 * tenths + 1) * moves)
+}
+
+// A percentage with one decimal.
 pub fn trust_text(census: Census) -> Text {
+  require 0 <= census.shares <= census.moves, census.moves > 0
+  claim any tenths in 0..=1000 {
+    is_rounded(tenths, census.shares, census.moves) and result == "{tenths / 10}.{tenths % 10}%"
+  }
+
   is_mixed = 0 < census.shares < census.moves
   shown = if is_mixed { census.trust().clamp(0.1, 99.9) } else { census.trust() }
   "{shown.to_fixed(1)}%"
