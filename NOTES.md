@@ -25,6 +25,7 @@ None.
 11. With `--with-starters`, my files have exactly the history that they have when what `starters`
     prints is saved to a file and named before them.
 12. My goblin plays under the whole name that I wrote, or I'm told which line to mend.
+13. Printed trust is what I get by hand from the counts of shares and moves.
 
 ## Other rules that a user would notice
 - An accident is a move that's made wrongly, and not one that's seen wrongly.
@@ -62,8 +63,8 @@ None.
   are, so files can be joined.
 - A rule that could never be used is refused as a mistake, and so is a file with no goblins. Only the
   first mistake is reported. A goblin needs its `otherwise` even if the rules above cover everything.
-- Trust counts the moves that were made, accidents included. It's printed as 0.0% or 100.0% only if
-  that's exact.
+- Trust counts the moves that were made, accidents included. It's printed as the exact fraction,
+  rounded to one decimal with a half going up, but as 0.0% or 100.0% only if that's exact.
 - A contest's last generation is the one that `history` prints last, before anyone copies again.
 - A contest lists joint winners, and personalities with equal points, in the order written.
 - A contest counts trust as high or low by the printed figure, so 59.96% is high.

@@ -186,13 +186,15 @@ Proved:
 - The league lists each personality once, with its total points. The most come first, and equals
   come in the order written. A personality's place is one more than the number that have more
   points. If it never finishes behind another, it's never placed below that one.
+- The figure for a generation's trust is its shares over its moves, as a percentage that's rounded to
+  one decimal, with a half going up. It's 0.0% or 100.0% only if that's exact, so 99.99% is 99.9%.
 - Cheating pays more in any one round, but nothing earns a pair as much as sharing.
 
 Where the proofs stop:
 - They cover runs that finish. Some indexes, sums and sizes are checked at run time, where a failure
   would stop the program. That none does is only tested, and so is that good files and options are
   accepted.
-- They end at the numbers, before those are printed.
+- They end at the numbers, and at the text of a figure for trust, before those are printed.
 - The rulebook uses the program's own payoff table, and its own way of making random numbers from
   the seed and the generation. A slip there would change both, and no proof would notice.
 - They trust Stet's compiler and libraries, and that parallel work has a plain loop's result. So
@@ -212,4 +214,5 @@ Only tested:
 - The league's Wins, Survived, Ended and Lasted, the count of how trust ended, the advice for an even
   start, and handing a contest its seeds and generations. Its seed rows and league are also compared
   with what a class would work out from each seed's `history`.
-- All that's printed: the heading, the chart, trust as a percentage, the tables and the replays.
+- All that's printed: the heading, the chart, the tables and the replays. That includes putting each
+  generation's trust in its place.

@@ -21,9 +21,10 @@ pub fn trust_text(census: Census) -> Text {
     is_rounded(tenths, census.shares, census.moves) and result == "{tenths / 10}.{tenths % 10}%"
   }
 
+  nearest = 1000.mul_div(census.shares, census.moves, :half_up) else never
   is_mixed = 0 < census.shares < census.moves
-  shown = if is_mixed { census.trust().clamp(0.1, 99.9) } else { census.trust() }
-  "{shown.to_fixed(1)}%"
+  shown = if is_mixed { nearest.clamp(1, 999) } else { nearest }
+  "{shown / 10}.{shown % 10}%"
 }
 
 pub fn history(setup: Setup, censuses: [Census]) -> Text {
