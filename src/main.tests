@@ -265,14 +265,59 @@ test "leaving out any files and any --start changes the heading" with scenarios 
 test "a file is named as it was typed, unless that would mislead" with scenarios {
   with_files(() => {
     (typed, shown) = each(
-      ("./Zoë's goblin, v2.txt", "./Zoë's goblin, v2.txt"),
-      ("\{\"a\\b\"}", "\{\"a\\b\"}"),
+      ("./Zoë's goblin v2.txt", "./Zoë's goblin v2.txt"),
+      ("\{a\\b}", "\{a\\b}"),
+      ("./Zoë's goblin, v2.txt", `"./Zoë's goblin, v2.txt"`),
+      (`{"a\b"}`, `"{""a\b""}"`),
+      ("a, b", `"a, b"`),
+      ("a; starting with A=2", `"a; starting with A=2"`),
       ("the starters", "\"the starters\""),
       ("a\n\u{1b}[2J", "a\\x0a\\x1b[2J"),
+      ("a,\nb", `"a,\x0ab"`),
     )
 
     scenarios.write_file(typed.trim_prefix("./"), "goblin A\n  otherwise: share\n")
     expect printed("standings 1 --goblins 2 {shlex.join([typed])}")[1] == "Personalities: {shown}"
+  })
+}
+
+test "one file can't pass for the starters and another file" with scenarios {
+  with_files(() => {
+    scenarios.write_file(
+      "the starters, a",
+      "goblin Kind\n  otherwise: share\ngoblin Mean\n  otherwise: cheat\n",
+    )
+    expect_output("standings 1 'the starters, a' --goblins 2 --rounds 3 --accidents 0", [
+      "2 goblins, 3 rounds a match, 0% accidents, 3% turnover, seed 1",
+      `Personalities: "the starters, a"`,
+      "",
+      "Place  Goblin  Candy  Copies",
+      "    1  Mean 2     15",
+      "    2  Kind 1      0  Mean 2",
+    ])
+  })
+}
+
+test "only the names that need it are quoted, and only in the heading" with scenarios {
+  with_files(() => {
+    files: List<Text> = ["a;b.txt", `my "best".txt`, "Bo's goblin.txt"]
+    scenarios.write_file(files[0], "goblin Kind\n  otherwise: share\n")
+    scenarios.write_file(files[1], "goblin Mean\n  otherwise: cheat\n")
+    scenarios.write_file(files[2], "goblin Echo\n  if they cheated: cheat\n  otherwise: share\n")
+    options = "--goblins 3 --rounds 3 --accidents 0 --start echo=1"
+    expect_output("standings 1 {shlex.join(files)} {options}", [
+      "3 goblins, 3 rounds a match, 0% accidents, 3% turnover, seed 1",
+      `Personalities: "a;b.txt", "my ""best"".txt", Bo's goblin.txt; starting with Echo=1`,
+      "",
+      "Place  Goblin  Candy  Copies",
+      "    1  Mean 2     22",
+      "    2  Echo 3     11",
+      "    3  Kind 1      9  Mean 2",
+    ])
+    expect_refusal(
+      "standings 1 mean {shlex.join(files)}",
+      `my "best".txt, line 1: another goblin already has this name`,
+    )
   })
 }
 
