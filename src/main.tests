@@ -321,6 +321,80 @@ test "only the names that need it are quoted, and only in the heading" with scen
   })
 }
 
+data Sources { has_starters: Bool = false, files: List<Text> = [], starts: Text? = none }
+
+// Returns the name that `text` begins with, less any quotes, and what follows it.
+fn cut_name(text: Str) -> (Text, Str) {
+  if not text.starts_with(`"`) {
+    end = min(text.find_or_end(','), text.find_or_end(';'))
+    return (text[..end], text[end..])
+  }
+
+  var pieces = List<Text>(), rest = text
+  while rest.strip_prefix(`"`) is some(inside) {
+    (piece, after) = inside.cut('"')
+    pieces.push(piece)
+    rest = after else ""
+  }
+
+  (pieces.join(`"`), rest)
+}
+
+// Reads a heading's second line as a class would.
+fn sources_in(line: Str) -> Sources {
+  var sources = Sources {}, next = line.strip_prefix("Personalities: ")
+  while next is some(text) {
+    (name, rest) = cut_name(text)
+    if name == "the starters" and not text.starts_with(`"`) {
+      sources.has_starters = true
+    } else {
+      sources.files.push(name)
+    }
+
+    sources.starts = rest.strip_prefix("; starting with ").map(starts => copy starts)
+    next = rest.strip_prefix(", ")
+  }
+
+  sources
+}
+
+// All that a heading is made of, so that a name can imitate any part of one.
+table NamePart | spelling: Str {
+  word         | "a"
+  starters     | "the starters"
+  next_file    | ", "
+  start        | "; starting with G0=1"
+  quote        | `"`
+  comma        | ","
+  semicolon    | ";"
+  space        | " "
+  backslash    | `\`
+}
+
+type FileName = List<NamePart> where 1 <= it.size <= 4
+type FileNames = List<FileName> where 1 <= it.size <= 3
+
+test "whatever the files are called, the heading reads back as what was asked for" (
+  names: FileNames,
+  has_starters: Bool,
+  has_start: Bool,
+) with scenarios {
+  files = Set.of(names.map(parts => parts.map(part => part.spelling).join(""))).keys()
+  count = if files.size == 1 and not has_starters { 12 } else { 1 }  // Alone, it has to have all.
+  with_files(() => {
+    for at, file in files {
+      scenarios.write_file(file, "goblin G{at}\n  otherwise: share\n")
+    }
+
+    var command = "standings 1 --goblins 12 --rounds 1 {shlex.join(files)}"
+    if has_starters { command.add(" --with-starters") }
+    if has_start { command.add(" --start G0={count}") }
+
+    expect sources_in(run_command(command).stdout.lines()[1])
+      == Sources { has_starters, files, starts: if has_start { "G0={count}" } else { none } }
+  })
+}
+
 // Returns the options that a command's help lists.
 fn options_of(command: Str) -> Set<Text> {
   lines = printed("{command} --help").filter(line => line.starts_with("-"))
