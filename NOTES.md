@@ -26,6 +26,7 @@ None.
     prints is saved to a file and named before them.
 12. My goblin plays under the whole name that I wrote, or I'm told which line to mend.
 13. Printed trust is what I get by hand from the counts of shares and moves.
+14. In a heading, one file's name can't pass for two files, the starters or a `--start`.
 
 ## Other rules that a user would notice
 - An accident is a move that's made wrongly, and not one that's seen wrongly.
@@ -40,7 +41,9 @@ None.
   stands. A file's goblin that has a starter's name is refused like any repeated name, even if
   `--start` gives that name 0. With no files the option changes nothing, not even the heading.
 - To keep the heading to two lines that can't mislead, what a terminal would act on in a file's name
-  is escaped, as in a refusal, and a file that's called `the starters` is put in quotes.
+  is escaped, as in a refusal. The name is put in double quotes if it's `the starters`, or has a
+  comma, a semicolon or a double quote in it. Its own double quotes are then written twice, as in
+  `"my ""best"".txt"`. A refusal doesn't quote a name in that way.
 - Generations, goblins and rounds are numbered from 1. A goblin keeps its number when it copies
   another's personality.
 - The first generation is numbered in the order that the personalities were written, and the earliest

@@ -179,13 +179,15 @@ fn Options.starts(self, personalities: [Personality]) -> List<Text> {
 
 const starters_label = "the starters"
 
+// Quotes a file's name if it could pass for another part of a heading.
+fn file_label(name: Str) -> Text {
+  could_mislead = name == starters_label or name.chars.any(c => c is ',' | ';' | '"')
+  if could_mislead { "\"{name.replace(`"`, `""`)}\"" } else { name }
+}
+
 // Says where the personalities came from, in the order of the cast.
 fn Options.sources_text(self, files: [cli.File]) -> Text {
-  // A file that has the label for its name is quoted, or it could pass for the starters.
-  var names = files.map(file => {
-    if file.text() == starters_label { "\"{starters_label}\"" } else { "{file.text()}" }
-  })
-
+  var names = files.map(file => file_label(file.text()))
   if @has_starters(files) { names.insert(0, starters_label) }
   names.join(", ")
 }
