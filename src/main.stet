@@ -248,6 +248,11 @@ fn run(options: Options) -> Text {
 }
 
 fn main() -> u8 {
+  // The exit code is main's to choose, and says whether the output was all written.
+  claim Exit.quit never called
+  claim (result == 0) == io.with_stdout returned _
+  claim (result == 3) == io.with_stdout failed _
+
   options = cli.read<Options>("goblins") catch e { return cli.report(e) }
   output = run(options) catch refused {
     return io.report(2, "goblins: {system.unquoted_line(refused.message)}")

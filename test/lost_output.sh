@@ -24,3 +24,8 @@ expect_loss_reported() {
 for help in --help -h help "run --help"; do
   expect_loss_reported $help
 done
+
+for command in run "contest 2" history "standings 1" "matches 1 1" "replay 1 1 2" starters; do
+  expect_loss_reported $command --goblins 9
+  expect_loss_reported $command --help
+done
