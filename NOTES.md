@@ -84,4 +84,4 @@ None.
   pass 2^56, so that candy can always be counted. A very long run isn't refused, and shows no
   progress.
 - The exit code is 2 for a mistake in a file or an option, and nothing is printed but the message.
-  It's 3 if the output couldn't all be written.
+  It's 3 if the output, even the help, couldn't all be written.

@@ -188,6 +188,8 @@ Proved:
   points. If it never finishes behind another, it's never placed below that one.
 - The figure for a generation's trust is its shares over its moves, as a percentage that's rounded to
   one decimal, with a half going up. It's 0.0% or 100.0% only if that's exact, so 99.99% is 99.9%.
+- The program only chooses exit code 0 once it has written its output, or its help, and chooses 3
+  exactly when that write fails.
 - Cheating pays more in any one round, but nothing earns a pair as much as sharing.
 
 Where the proofs stop:

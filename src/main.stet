@@ -247,20 +247,29 @@ fn run(options: Options) -> Text {
   }
 }
 
+// Returns the exit code.
+fn print(output: Str) -> u8 {
+  io.with_stdout(add => add(output)) catch e {
+    return io.report(3, "goblins: the output is incomplete: {e}")
+  }
+
+  0
+}
+
 fn main() -> u8 {
   // The exit code is main's to choose, and says whether the output was all written.
   claim Exit.quit never called
   claim (result == 0) == io.with_stdout returned _
   claim (result == 3) == io.with_stdout failed _
 
-  options = cli.read<Options>("goblins") catch e { return cli.report(e) }
+  options = cli.read<Options>("goblins", prints_help: false) catch e {
+    if e.reason == :help { return print(e.help.map(line => "{line}\n").join("")) }
+    return cli.report(e)
+  }
+
   output = run(options) catch refused {
     return io.report(2, "goblins: {system.unquoted_line(refused.message)}")
   }
 
-  io.with_stdout(add => add(output)) catch e {
-    return io.report(3, "goblins: the output is incomplete: {e}")
-  }
-
-  0
+  print(output)
 }
