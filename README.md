@@ -131,6 +131,12 @@ file or an option.
 Personalities: ann.txt, bo.txt; starting with Kind=0, Echo=3
 ```
 
+The heading names the files, and not what's in them, so it can't show an edit. If you change a
+goblin after a run, a check is of another village, and still passes under the same heading. So after
+any edit, run again before you check.
+
+A file's name is put in double quotes if it could pass for something else, as in `"ann, bo.txt"`.
+
 `history` has no heading, so that you can paste it into a spreadsheet.
 
 ## Speed
