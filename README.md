@@ -194,8 +194,8 @@ Proved:
   points. If it never finishes behind another, it's never placed below that one.
 - The figure for a generation's trust is its shares over its moves, as a percentage that's rounded to
   one decimal, with a half going up. It's 0.0% or 100.0% only if that's exact, so 99.99% is 99.9%.
-- The program only chooses exit code 0 once it has written its output, or its help, and chooses 3
-  exactly when that write fails.
+- The program only chooses exit code 0 after a write to its output has succeeded, and chooses 3
+  exactly when such a write has failed. That goes for the help too.
 - Cheating pays more in any one round, but nothing earns a pair as much as sharing.
 
 Where the proofs stop:
@@ -213,9 +213,9 @@ Only tested:
   histories are compared with a separate model of the village, which has its own payoffs but borrows
   the program's accidents and lots. One lesson's history is also pinned by a checksum.
 - That accidents and lots are fair, and that a percentage becomes the right chance.
-- Reading the command line, cutting a file into goblins, rules and clues, matching names, and naming
-  the line of a mistake. That includes handing the right rules, `--start`, generation and goblins
-  to the proved parts.
+- Reading the command line, cutting a file into goblins, rules and clues, keeping names whole,
+  matching them, and naming the line of a mistake. That includes handing the right rules, `--start`,
+  generation and goblins to the proved parts.
 - That the starters who play are the ones that `starters` prints. With `--with-starters`, that the
   files' goblins follow them in the order written, and can't have their names. Each command's answer
   is compared with the one that it gives when the starters are saved to a file and named first.
@@ -223,4 +223,5 @@ Only tested:
   start, and handing a contest its seeds and generations. Its seed rows and league are also compared
   with what a class would work out from each seed's `history`.
 - All that's printed: the heading, the chart, the tables and the replays. That includes putting each
-  generation's trust in its place.
+  generation's trust in its place, and that no file's name can pass for another part of the heading.
+- That the write is given the whole answer or help, and notices a full disk or a closed output.
