@@ -85,3 +85,10 @@ None of these is counted as a bug. The first review's five questions are still o
 4. **Should a file's name be quoted in the heading if it has a comma?** One file called `a, b` has
    the heading of the two files `a` and `b`. One called `the starters, a` has that of
    `a --with-starters`. Neither breaks rule 8, since nothing is left out.
+
+## What the owner decided
+Both reviews' questions are settled, and the bug in the help is fixed.
+- Changed: a `#` that touches a name is refused, trust that's halfway rounds up, and the heading
+  quotes a file's name that could mislead. README.md warns that the heading can't show an edit.
+- Left as they are: joining files that lack a last line break, names that begin with `=`, Turkish
+  capitals, who gets the goblins left over, and the spaces between `history`'s columns.
