@@ -2,46 +2,14 @@
 import shlex
 import sim
 import server/scenarios { CommandResult, run_command }
-
-fn with_files(scene: fn()) {
-  scenarios.run(
-    main,
-    autostart: false,
-    files: [
-      ("kind", "goblin Kind\n  otherwise: share\n"),
-      ("mean", "goblin Mean\n  otherwise: cheat\n"),
-      ("typo", "goblin Typo\n  otherwise: chaet\n"),
-      ("blank", "# to do\n"),
-      ("ann.txt", "goblin Kind  # it’s Zoë’s\n  otherwise: share\n"),
-      (
-        "bo.txt",
-        "goblin Mean\n  otherwise: cheat\ngoblin Echo\n  if they cheated: cheat\n  otherwise: share\n",
-      ),
-    ],
-    scene,
-  )
-}
-
-// Returns the lines that a command prints, with single spaces between their words.
-fn printed(arguments: Str) -> List<Text> {
-  result = run_command(arguments)
-  expect result.exit_code == 0 and result.stderr == ""
-  result.stdout.lines().map(line => line.words().list().join(" "))
-}
-
-fn below_heading(arguments: Str) -> List<Text> { copy printed(arguments)[3..] }
-
-// Expects exactly these lines.
-fn expect_output(arguments: Str, lines: [Text]) {
-  expect run_command(arguments) == CommandResult { exit_code: 0, stdout: lines.join("\n") + "\n" }
-}
-
-fn expect_refusal(arguments: Str, message: Str) {
-  expect run_command(arguments) == CommandResult { exit_code: 2, stderr: "goblins: {message}\n" }
+import ./helpers {
+  below_heading, expect_output, expect_refusal, on_a_machine, printed, write_goblins,
 }
 
 test "cheating spreads through a village that never answers it" with scenarios {
-  with_files(() => {
+  on_a_machine(() => {
+    write_goblins("kind", [:kind])
+    write_goblins("mean", [:mean])
     options = "--goblins 4 --rounds 10 --accidents 0 --start Mean=1 --generations 4"
     expect printed("history kind mean {options} {each("", "--plain")}") == [
       "Generation Trust Candy Kind Mean",
@@ -54,7 +22,9 @@ test "cheating spreads through a village that never answers it" with scenarios {
 }
 
 test "run draws the chart, with no color codes in a pipe" with scenarios {
-  with_files(() => {
+  on_a_machine(() => {
+    write_goblins("kind", [:kind])
+    write_goblins("mean", [:mean])
     lines = printed("run kind mean --goblins 4 --rounds 10 --accidents 0 --start Mean=1")
     expect lines[0] == "4 goblins, 10 rounds a match, 0% accidents, 3% turnover, seed 1"
     expect lines.has("Mean │▃▇{"█".repeat(48)}│ 1 → 4")
@@ -63,7 +33,9 @@ test "run draws the chart, with no color codes in a pipe" with scenarios {
 }
 
 test "the standings show who copies whom, and the next generation follows them" with scenarios {
-  with_files(() => {
+  on_a_machine(() => {
+    write_goblins("kind", [:kind])
+    write_goblins("mean", [:mean])
     options = "kind mean --goblins 2 --rounds 10 --accidents 0"
     expect below_heading("standings 1 {options}")
       == ["Place Goblin Candy Copies", "1 Mean 2 50", "2 Kind 1 0 Mean 2"]
@@ -73,7 +45,9 @@ test "the standings show who copies whom, and the next generation follows them" 
 }
 
 test "goblins are numbered from 1, and either may be named first" with scenarios {
-  with_files(() => {
+  on_a_machine(() => {
+    write_goblins("kind", [:kind])
+    write_goblins("mean", [:mean])
     options = "kind mean --goblins 3 --rounds 2 --accidents 0"
     expect below_heading("matches 1 3 {options}")[3..5] == ["Kind 1 10 0", "Kind 2 10 0"]
     expect printed("replay 1 1 3 {options}").has("Total 0 10")
@@ -86,7 +60,9 @@ test "goblins are numbered from 1, and either may be named first" with scenarios
 }
 
 test "a run can be checked with its own options, --generations included" with scenarios {
-  with_files(() => {
+  on_a_machine(() => {
+    write_goblins("kind", [:kind])
+    write_goblins("mean", [:mean])
     command = each("standings 2", "matches 2 1", "replay 2 1 3")
     options = "kind mean --goblins 3 --rounds 2"
     expect printed("{command} {options} --generations {each(1, 2, 50)}")
@@ -95,7 +71,9 @@ test "a run can be checked with its own options, --generations included" with sc
 }
 
 test "the heading names the files in their order, and not --plain or --generations" with scenarios {
-  with_files(() => {
+  on_a_machine(() => {
+    write_goblins("ann.txt", [:kind])
+    write_goblins("bo.txt", [:mean, :echo])
     command = "standings 1 bo.txt ann.txt --goblins 3 --rounds 3 --accidents 0 --seed 7"
     expect_output(command + each("", " --plain --generations 5"), [
       "3 goblins, 3 rounds a match, 0% accidents, 3% turnover, seed 7",
@@ -110,7 +88,7 @@ test "the heading names the files in their order, and not --plain or --generatio
 }
 
 test "the heading says when the starters play" with scenarios {
-  with_files(() => {
+  on_a_machine(() => {
     command = "matches 1 2 --goblins 9 --rounds 1 --accidents 0 --turnover 0"
     expect_output(command, [
       "9 goblins, 1 round a match, 0% accidents, 0% turnover, seed 1",
@@ -134,7 +112,9 @@ test "the heading says when the starters play" with scenarios {
 }
 
 test "the heading gives each --start as the files spell and order them" with scenarios {
-  with_files(() => {
+  on_a_machine(() => {
+    write_goblins("ann.txt", [:kind])
+    write_goblins("bo.txt", [:mean, :echo])
     command = "replay 1 1 4 ann.txt bo.txt --goblins 4 --rounds 2 --accidents 100 --start echo=3 --start KIND=0"
     expect_output(command, [
       "4 goblins, 2 rounds a match, 100% accidents, 3% turnover, seed 1",
@@ -155,7 +135,8 @@ test "the heading gives each --start as the files spell and order them" with sce
 }
 
 test "the chart follows the heading" with scenarios {
-  with_files(() => {
+  on_a_machine(() => {
+    write_goblins("ann.txt", [:kind])
     command = "run ann.txt --goblins 2 --rounds 1 --accidents 0 --generations 2 --start kind=2"
     expect_output(command, [
       "2 goblins, 1 round a match, 0% accidents, 3% turnover, seed 1",
@@ -185,7 +166,9 @@ test "the chart follows the heading" with scenarios {
 }
 
 test "a history has no heading" with scenarios {
-  with_files(() => {
+  on_a_machine(() => {
+    write_goblins("ann.txt", [:kind])
+    write_goblins("bo.txt", [:mean, :echo])
     command = "history ann.txt bo.txt --goblins 3 --rounds 3 --accidents 0 --generations 2"
     expect_output(command, [
       "Generation  Trust  Candy  Kind  Mean  Echo",
@@ -196,11 +179,8 @@ test "a history has no heading" with scenarios {
 }
 
 test "trust that's exactly halfway is rounded up, and just under that down" with scenarios {
-  with_files(() => {
-    scenarios.write_file(
-      "two.txt",
-      "goblin Kind\n  otherwise: share\ngoblin Once\n  at first: share\n  otherwise: cheat\n",
-    )
+  on_a_machine(() => {
+    write_goblins("two.txt", [:kind, :once])
     options = "two.txt --goblins 2 --accidents 0"
     expect_output("history {options} --rounds 1000 --generations 2", [
       "Generation  Trust  Candy  Kind  Once",
@@ -231,7 +211,7 @@ fn shared_heading(arguments: [Text]) -> List<Text> {
 }
 
 test "leaving out a setting changes the heading" with scenarios {
-  with_files(() => {
+  on_a_machine(() => {
     given: List<Text> = [
       "--goblins=9", "--rounds=2", "--accidents=5.000001", "--turnover=4", "--seed=7",
     ]
@@ -241,7 +221,8 @@ test "leaving out a setting changes the heading" with scenarios {
 }
 
 test "leaving out any files and any --start changes the heading" with scenarios {
-  with_files(() => {
+  on_a_machine(() => {
+    write_goblins("kind", [:kind])
     file: Text = each("mine", "the starters", "mine, kind", "mine; starting with Sunny=1", "a\n\nb")
     scenarios.write_file(
       file,
@@ -263,7 +244,7 @@ test "leaving out any files and any --start changes the heading" with scenarios 
 }
 
 test "a file is named as it was typed, unless that would mislead" with scenarios {
-  with_files(() => {
+  on_a_machine(() => {
     (typed, shown) = each(
       ("./Zoë's goblin v2.txt", "./Zoë's goblin v2.txt"),
       ("\{a\\b}", "\{a\\b}"),
@@ -276,17 +257,14 @@ test "a file is named as it was typed, unless that would mislead" with scenarios
       ("a,\nb", `"a,\x0ab"`),
     )
 
-    scenarios.write_file(typed.trim_prefix("./"), "goblin A\n  otherwise: share\n")
+    write_goblins(typed.trim_prefix("./"), [:kind])
     expect printed("standings 1 --goblins 2 {shlex.join([typed])}")[1] == "Personalities: {shown}"
   })
 }
 
 test "one file can't pass for the starters and another file" with scenarios {
-  with_files(() => {
-    scenarios.write_file(
-      "the starters, a",
-      "goblin Kind\n  otherwise: share\ngoblin Mean\n  otherwise: cheat\n",
-    )
+  on_a_machine(() => {
+    write_goblins("the starters, a", [:kind, :mean])
     expect_output("standings 1 'the starters, a' --goblins 2 --rounds 3 --accidents 0", [
       "2 goblins, 3 rounds a match, 0% accidents, 3% turnover, seed 1",
       `Personalities: "the starters, a"`,
@@ -299,11 +277,12 @@ test "one file can't pass for the starters and another file" with scenarios {
 }
 
 test "only the names that need it are quoted, and only in the heading" with scenarios {
-  with_files(() => {
+  on_a_machine(() => {
+    write_goblins("mean", [:mean])
     files: List<Text> = ["a;b.txt", `my "best".txt`, "Bo's goblin.txt"]
-    scenarios.write_file(files[0], "goblin Kind\n  otherwise: share\n")
-    scenarios.write_file(files[1], "goblin Mean\n  otherwise: cheat\n")
-    scenarios.write_file(files[2], "goblin Echo\n  if they cheated: cheat\n  otherwise: share\n")
+    write_goblins(files[0], [:kind])
+    write_goblins(files[1], [:mean])
+    write_goblins(files[2], [:echo])
     options = "--goblins 3 --rounds 3 --accidents 0 --start echo=1"
     expect_output("standings 1 {shlex.join(files)} {options}", [
       "3 goblins, 3 rounds a match, 0% accidents, 3% turnover, seed 1",
@@ -381,7 +360,7 @@ test "whatever the files are called, the heading reads back as what was asked fo
 ) with scenarios {
   files = Set.of(names.map(parts => parts.map(part => part.spelling).join(""))).keys()
   count = if files.size == 1 and not has_starters { 12 } else { 1 }  // Alone, it has to have all.
-  with_files(() => {
+  on_a_machine(() => {
     for at, file in files {
       scenarios.write_file(file, "goblin G{at}\n  otherwise: share\n")
     }
@@ -402,7 +381,7 @@ fn options_of(command: Str) -> Set<Text> {
 }
 
 test "every option of a run is known to the commands that check it" with scenarios {
-  with_files(() => {
+  on_a_machine(() => {
     expect options_of("run").has("--seed")
     command = each("contest", "history", "standings", "matches", "replay")
     expect options_of(command) == options_of("run")
@@ -410,7 +389,7 @@ test "every option of a run is known to the commands that check it" with scenari
 }
 
 test "the starters are printed as a file that gives the same history" with scenarios {
-  with_files(() => {
+  on_a_machine(() => {
     scenarios.write_file("saved", run_command("starters").stdout)
     options = "--goblins 10 --rounds 6 --generations 3"
     expect printed("history saved {options}") == printed("history {options}")
@@ -419,7 +398,8 @@ test "the starters are printed as a file that gives the same history" with scena
 }
 
 test "--start can name a goblin that has = in its name" with scenarios {
-  with_files(() => {
+  on_a_machine(() => {
+    write_goblins("mean", [:mean])
     scenarios.write_file("happy", "goblin Happy=)\n  otherwise: share\n")
     options = "--goblins 4 --rounds 10 --accidents 0 --generations 1"
     expect printed("history happy mean {options} --start Happy=)=3")[1] == "1 75.0% 330 3 1"
@@ -427,7 +407,8 @@ test "--start can name a goblin that has = in its name" with scenarios {
 }
 
 test "--start can name any goblin that a file can" with scenarios {
-  with_files(() => {
+  on_a_machine(() => {
+    write_goblins("mean", [:mean])
     symbols = List.filled_by(94, at => Char(u8(33 + at))) + "ë小🧌".char_list()
     for symbol in symbols.filter(symbol => symbol != '#') {
       file = "goblin {symbol}a{symbol}\n  otherwise: share\n"
@@ -440,7 +421,10 @@ test "--start can name any goblin that a file can" with scenarios {
 }
 
 test "a file that can't be used is named" with scenarios {
-  with_files(() => {
+  on_a_machine(() => {
+    write_goblins("kind", [:kind])
+    scenarios.write_file("blank", "# to do\n")
+    write_goblins("typo", [:typo])
     expect_refusal("history lost", "\"lost\": no such file or folder")
     expect_refusal("history kind blank", "blank has no goblins in it")
     expect_refusal("history kind kind", "kind, line 1: another goblin already has this name")
@@ -455,7 +439,7 @@ const no_hash =
   "a name can't have \"#\" in it, so leave it out, or put a space before it to begin a comment"
 
 test "a # that touches a name is refused at its line" with scenarios {
-  with_files(() => {
+  on_a_machine(() => {
     scenarios.write_file(
       "bots.txt",
       "goblin Bot#1\n  otherwise: share\ngoblin Bot#2\n  otherwise: cheat\n",
@@ -471,7 +455,7 @@ test "a # that touches a name is refused at its line" with scenarios {
 }
 
 test "any other # begins a comment" with scenarios {
-  with_files(() => {
+  on_a_machine(() => {
     scenarios.write_file(
       "mine.txt",
       "#goblin Old#1\ngoblin Kind #1\n  otherwise: share# always\ngoblin Mean\t#2\n  otherwise: cheat#never\n",
@@ -484,10 +468,18 @@ test "any other # begins a comment" with scenarios {
   })
 }
 
+test "a comment can have any UTF-8 in it" with scenarios {
+  on_a_machine(() => {
+    scenarios.write_file("mine.txt", "goblin Mine  # it’s Zoë’s\n  otherwise: share\n")
+    expect printed("history mine.txt --goblins 2 --rounds 1 --accidents 0 --generations 1")
+      == ["Generation Trust Candy Mine", "1 100.0% 6 2"]
+  })
+}
+
 const save_as_utf8 = "this isn't UTF-8 text, so save the file as UTF-8"
 
 test "a file in another encoding is refused with the line to mend" with scenarios {
-  with_files(() => {
+  on_a_machine(() => {
     zoe = "goblin Zoe\n  at first: share\n  otherwise: cheat # it"
     scenarios.write_file("w.txt", concat([zoe, [0x92], "s mine\n"]))
     expect_refusal("run w.txt", "w.txt, line 3: {save_as_utf8}")
@@ -508,7 +500,10 @@ test "a file in another encoding is refused with the line to mend" with scenario
 }
 
 test "a wrong encoding comes before its own file's other mistakes, and no others" with scenarios {
-  with_files(() => {
+  on_a_machine(() => {
+    write_goblins("kind", [:kind])
+    scenarios.write_file("blank", "# to do\n")
+    write_goblins("typo", [:typo])
     scenarios.write_file("both", concat(["goblin Big Bob\r\n\r", [0xe9], "\n", [0xe9]]))
     expect_refusal("run kind both typo", "both, line 3: {save_as_utf8}")
     expect_refusal("run blank both", "blank has no goblins in it")
@@ -546,7 +541,8 @@ test "whatever bytes a file holds, a refusal names the line to mend" (scraps: Li
     with scenarios {
   bytes = scraps.flat_map(scrap => scrap.bytes())
   (last_line, is_text) = read_while_utf8(bytes)
-  with_files(() => {
+  on_a_machine(() => {
+    write_goblins("kind", [:kind])
     scenarios.write_file("odd", bytes)
     command = "history kind odd --rounds 1 --generations 1 --goblins {scraps.size + 2}"
     if not is_text {
@@ -565,7 +561,8 @@ test "whatever bytes a file holds, a refusal names the line to mend" (scraps: Li
 }
 
 test "settings that make no sense are refused" with scenarios {
-  with_files(() => {
+  on_a_machine(() => {
+    write_goblins("kind", [:kind])
     expect_refusal("history --start Bob=1", "--start names Bob, but there's no such personality")
     for (option, message) in [
       ("--goblins 1", "at least 2"),
@@ -592,7 +589,9 @@ test "settings that make no sense are refused" with scenarios {
 }
 
 test "a contest gives each seed's trust and winner" with scenarios {
-  with_files(() => {
+  on_a_machine(() => {
+    write_goblins("ann.txt", [:kind])
+    write_goblins("bo.txt", [:mean, :echo])
     options = "--goblins 3 --rounds 3 --generations 3 --accidents 0 --seed 9"
     expect below_heading("contest 2 ann.txt bo.txt {options}")[..7] == [
       "2 villages of 3 generations",
@@ -607,7 +606,10 @@ test "a contest gives each seed's trust and winner" with scenarios {
 }
 
 test "a contest refuses what a run does, in its words, even if the seeds run out" with scenarios {
-  with_files(() => {
+  on_a_machine(() => {
+    write_goblins("kind", [:kind])
+    scenarios.write_file("blank", "# to do\n")
+    write_goblins("typo", [:typo])
     mistake = each("lost", "kind blank", "kind kind", "kind typo", "--start Bob=1", "--sead 1")
     options = "{mistake} --seed {each(1, u64.max_value())}"
     refusal = run_command("run {options}")
@@ -616,7 +618,7 @@ test "a contest refuses what a run does, in its words, even if the seeds run out
 }
 
 test "a contest is refused if its seeds would run out" with scenarios {
-  with_files(() => {
+  on_a_machine(() => {
     arguments = each(
       "3 --seed 18446744073709551614",
       "2 --seed 18446744073709551615",
@@ -633,7 +635,8 @@ test "a contest is refused if its seeds would run out" with scenarios {
 }
 
 test "the number of villages is a whole number, at least 1" with scenarios {
-  with_files(() => {
+  on_a_machine(() => {
+    write_goblins("kind", [:kind])
     expect_refusal(
       "contest {each("0", "-1", "1.5", "few", "kind", "9".repeat(50))}",
       "VILLAGES has to be a whole number, from 1 to as many as there are seeds from --seed on (see --help)",
@@ -642,31 +645,15 @@ test "the number of villages is a whole number, at least 1" with scenarios {
 }
 
 test "the help tells of a contest, and of how to look into one of its villages" with scenarios {
-  with_files(() => {
+  on_a_machine(() => {
     help = printed(each("--help", "contest --help")).join(" ")
     expect help.contains("VILLAGES [FILES...]") and help.contains("that village's --seed")
   })
 }
 
-// Writes class.txt, with these goblins in this order.
-fn write_class(names: [Text]) {
-  goblins = names.map(name => {
-    rules = match name {
-      "Kind" | "Sweet" => "otherwise: share"
-      "Mean" | "Grim" => "otherwise: cheat"
-      "Echo" => "if they cheated: cheat\n  otherwise: share"
-      else => panic("nobody in the class wrote {name}")
-    }
-
-    "goblin {name}\n  {rules}\n"
-  })
-
-  scenarios.write_file("class.txt", goblins.join(""))
-}
-
 test "in the league, dying out later is worth more" with scenarios {
-  with_files(() => {
-    write_class(["Kind", "Mean", "Echo"])
+  on_a_machine(() => {
+    write_goblins("class.txt", [:kind, :mean, :echo])
     command = "contest 2 class.txt --goblins 3 --rounds 3 --generations 3 --accidents 0"
     expect_output(command, [
       "3 goblins, 3 rounds a match, 0% accidents, 3% turnover, seed 1",
@@ -689,8 +676,8 @@ test "in the league, dying out later is worth more" with scenarios {
 }
 
 test "joint winners and equal points come in the order written" with scenarios {
-  with_files(() => {
-    write_class(["Sweet", "Mean", "Kind", "Grim", "Echo"])
+  on_a_machine(() => {
+    write_goblins("class.txt", [:sweet, :mean, :kind, :grim, :echo])
     command = "contest 1 class.txt --goblins 5 --rounds 1 --generations 1 --accidents 0"
     expect_output(command, [
       "5 goblins, 1 round a match, 0% accidents, 3% turnover, seed 1",
@@ -714,8 +701,8 @@ test "joint winners and equal points come in the order written" with scenarios {
 }
 
 test "a contest may end on the last seed, and a shared place uses up the next" with scenarios {
-  with_files(() => {
-    write_class(["Sweet", "Mean", "Kind", "Grim"])
+  on_a_machine(() => {
+    write_goblins("class.txt", [:sweet, :mean, :kind, :grim])
     command = "contest 2 class.txt --goblins 10 --rounds 2 --generations 2 --accidents 0 --turnover 0 --seed 18446744073709551614 --start Mean=3 --start Grim=3"
     expect_output(command, [
       "10 goblins, 2 rounds a match, 0% accidents, 0% turnover, seed 18446744073709551614",
@@ -739,8 +726,8 @@ test "a contest may end on the last seed, and a shared place uses up the next" w
 }
 
 test "a personality that's alone wins, and trust that's printed as 60.0% is high" with scenarios {
-  with_files(() => {
-    write_class(["Kind"])
+  on_a_machine(() => {
+    write_goblins("class.txt", [:kind])
     command =
       "contest 1 class.txt --goblins 2 --rounds 1001 --generations 1 --accidents 40 --seed 19"
     expect_output(command, [
@@ -762,8 +749,8 @@ test "a personality that's alone wins, and trust that's printed as 60.0% is high
 
 // Seed 25 has 58.95% and seed 28 has 59.05%.
 test "a contest rounds trust that's exactly halfway up" with scenarios {
-  with_files(() => {
-    scenarios.write_file("kind.txt", "goblin Kind\n  otherwise: share\n")
+  on_a_machine(() => {
+    write_goblins("kind.txt", [:kind])
     command =
       "contest 4 kind.txt --goblins 2 --rounds 1000 --accidents 40 --generations 1 --seed 25"
     expect_output(command, [
@@ -787,7 +774,9 @@ test "a contest rounds trust that's exactly halfway up" with scenarios {
 }
 
 test "a contest's size has commas, and its other numbers have none" with scenarios {
-  with_files(() => {
+  on_a_machine(() => {
+    write_goblins("kind", [:kind])
+    write_goblins("mean", [:mean])
     options = "kind mean --goblins 2 --rounds 1 --accidents 0 --turnover 0 --plain"
     many = below_heading("contest 1000 {options} --generations 1")
     expect many[0] == "1,000 villages of 1 generation"
@@ -808,8 +797,8 @@ test "a contest's size has commas, and its other numbers have none" with scenari
 
 test "--start can keep a personality out of a contest, and counts towards an even start"
     with scenarios {
-  with_files(() => {
-    write_class(["Sweet", "Mean", "Kind", "Grim", "Echo"])
+  on_a_machine(() => {
+    write_goblins("class.txt", [:sweet, :mean, :kind, :grim, :echo])
     command = "contest 4 class.txt --goblins 12 --rounds 6 --generations 5 --accidents 20 --turnover 10 --seed 8 --start sweet=0 --start ECHO=5 --plain"
     expect_output(command, [
       "12 goblins, 6 rounds a match, 20% accidents, 10% turnover, seed 8",
@@ -906,7 +895,7 @@ test "a contest is what a class would work out from each seed's history" (
   first_seed: u32,
   is_plain: Bool,
 ) with scenarios {
-  with_files(() => {
+  on_a_machine(() => {
     options = "--goblins {9 + extra_goblins} --rounds 4 --accidents 20 --turnover {turnover} "
       + "--generations {generations} --start Grabber=0 --start Wary=2"
     sheets = List.filled_by(villages, at => worksheet(options, first_seed + at))
@@ -925,18 +914,9 @@ test "a contest is what a class would work out from each seed's history" (
   })
 }
 
-const peacemaker = """
-  goblin Peacemaker
-    at first: share
-    if I cheated two rounds ago and they cheated: share
-    if they cheated: cheat
-    otherwise: share
-
-  """
-
 test "--with-starters lets my goblin meet the starters" with scenarios {
-  with_files(() => {
-    scenarios.write_file("mine.txt", peacemaker)
+  on_a_machine(() => {
+    write_goblins("mine.txt", [:peacemaker])
     expect_output("history mine.txt --with-starters --generations 5", [
       "Generation  Trust    Candy  Sunny  Grabber  Copycat  Patience  Grudge  Switcher  Sneak  Wary  Trickster  Peacemaker",
       "         1  46.4%  8446255     20       20       20        20      20        20     20    20         20          20",
@@ -949,12 +929,9 @@ test "--with-starters lets my goblin meet the starters" with scenarios {
 }
 
 test "the starters come before every file, even one that's named before the option" with scenarios {
-  with_files(() => {
-    scenarios.write_file("zed.txt", "goblin Zed\n  if they shared: cheat\n  otherwise: share\n")
-    scenarios.write_file(
-      "ann.txt",
-      "goblin Ann\n  at first: cheat\n  if they cheated: cheat\n  otherwise: share\n",
-    )
+  on_a_machine(() => {
+    write_goblins("zed.txt", [:zed])
+    write_goblins("ann.txt", [:ann])
     command = "history zed.txt --with-starters ann.txt --goblins 21 --rounds 20 --generations 4 --turnover 10 --seed 7 --plain"
     expect_output(command, [
       "Generation  Trust  Candy  Sunny  Grabber  Copycat  Patience  Grudge  Switcher  Sneak  Wary  Trickster  Zed  Ann",
@@ -967,8 +944,8 @@ test "the starters come before every file, even one that's named before the opti
 }
 
 test "with --with-starters, --start can name a starter" with scenarios {
-  with_files(() => {
-    scenarios.write_file("mine.txt", peacemaker)
+  on_a_machine(() => {
+    write_goblins("mine.txt", [:peacemaker])
     command = "history --with-starters mine.txt --start sunny=0 --start Peacemaker=5 --goblins 30 --generations 3"
     expect_output(command, [
       "Generation  Trust   Candy  Sunny  Grabber  Copycat  Patience  Grudge  Switcher  Sneak  Wary  Trickster  Peacemaker",
@@ -980,7 +957,7 @@ test "with --with-starters, --start can name a starter" with scenarios {
 }
 
 test "with no files, --with-starters changes nothing" with scenarios {
-  with_files(() => {
+  on_a_machine(() => {
     expect_output("standings 1 {each("--with-starters", "")} --goblins 9", [
       "9 goblins, 100 rounds a match, 5% accidents, 3% turnover, seed 1",
       "Personalities: the starters",
@@ -1001,7 +978,7 @@ test "with no files, --with-starters changes nothing" with scenarios {
 
 test "a starter's name is only taken with --with-starters, even if --start gives it 0"
     with scenarios {
-  with_files(() => {
+  on_a_machine(() => {
     scenarios.write_file(
       "mine.txt",
       "goblin Mine\n  otherwise: share\n\n# not so sunny\ngoblin SUNNY\n  otherwise: cheat\n",
@@ -1020,8 +997,8 @@ test "a starter's name is only taken with --with-starters, even if --start gives
 }
 
 test "the starters need room too, and don't make up for a file with no goblins" with scenarios {
-  with_files(() => {
-    scenarios.write_file("mine.txt", peacemaker)
+  on_a_machine(() => {
+    write_goblins("mine.txt", [:peacemaker])
     expect_refusal(
       "run mine.txt --with-starters --goblins 9",
       "there aren't enough goblins for every personality to have one, so raise --goblins",
@@ -1033,7 +1010,9 @@ test "the starters need room too, and don't make up for a file with no goblins" 
 }
 
 test "with --with-starters, the heading names the starters before the files" with scenarios {
-  with_files(() => {
+  on_a_machine(() => {
+    write_goblins("kind", [:kind])
+    write_goblins("bo.txt", [:mean, :echo])
     options: List<Text> = ["bo.txt", "--with-starters", "kind", "--goblins=12", "--rounds=1"]
     expect shared_heading(options + ["--start=echo=2", "--start=WARY=0"])[1]
       == "Personalities: the starters, bo.txt, kind; starting with Wary=0, Echo=2"
@@ -1041,9 +1020,9 @@ test "with --with-starters, the heading names the starters before the files" wit
 }
 
 test "leaving out --with-starters or a file changes the heading" with scenarios {
-  with_files(() => {
+  on_a_machine(() => {
     file: Text = each("mine", "the starters", "the starters, mine")
-    scenarios.write_file(file, peacemaker)
+    write_goblins(file, [:peacemaker])
     choices: List<List<Text>> = [[file, "--with-starters"], [file], ["--with-starters"]]
     headings = choices.map(given => shared_heading(given + ["--goblins=10", "--rounds=1"]))
     expect Set.of(headings).size == choices.size
@@ -1051,7 +1030,7 @@ test "leaving out --with-starters or a file changes the heading" with scenarios 
 }
 
 test "the help tells of --with-starters" with scenarios {
-  with_files(() => {
+  on_a_machine(() => {
     expect options_of("").has("--with-starters") and options_of("run").has("--with-starters")
   })
 }
@@ -1094,7 +1073,7 @@ test "--with-starters, wherever it stands, is like naming the saved starters fir
   seed: u32,
   is_plain: Bool,
 ) with scenarios {
-  with_files(() => {
+  on_a_machine(() => {
     scenarios.write_file("saved", run_command("starters").stdout)
     files = write_goblin_files(contents)
     command =
