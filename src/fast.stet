@@ -9,11 +9,11 @@ import ./dice { Dice, Keys, has_accidents }
 import ./lanes { Lanes, lanes_of, no_lanes, select, tile_strips }
 import ./moves { Choices, Memories, Stretch, choice, memory_count }
 import ./personality { Memory, Personality }
-import ./plain { Ledger, Tournament }
+import ./plain  // This is only for the claim that the two versions agree.
 import ./playbook { Habits, Playbook, are_habits_of }
 import ./rulebook {
-  hosted_shares, intention, is_match, is_the_ledger, match_candy, match_shares, swap_in,
-  total_candy, total_shares,
+  Ledger, Tournament, hosted_shares, intention, is_match, is_the_ledger, match_candy, match_shares,
+  swap_in, total_candy, total_shares,
 }
 import ./tally { Played, Stake, have_same_rounds }
 import ./tiles { Band, Cursor, empty_seats, line_size, strips_are_in_order, strips_before }

@@ -1,16 +1,10 @@
 // The plain version, which plays one match at a time and reads each goblin's rules in every round.
-import ./accidents { Luck, Pair }
+import ./accidents { Pair }
 import ./candy { Move, Swap, payoff }
-import ./personality { Memory, Personality }
-import ./rulebook { hosted_shares, is_the_ledger, match_candy, match_shares, shares_in, swap_in }
-
-// One generation's matches. Every goblin meets every other once.
-pub data Tournament {
-  cast: [Personality],
-  goblins: [Size],  // each goblin's personality, as an index into the cast
-  rounds: Size,
-  luck: Luck,
-} where every kind in goblins { kind < cast.size }
+import ./personality { Memory }
+import ./rulebook {
+  Ledger, Tournament, hosted_shares, is_the_ledger, match_candy, match_shares, shares_in, swap_in,
+}
 
 // One round of a match, as one of its goblins sees it.
 pub data Round { memory: Memory, meant: Swap, made: Swap }
@@ -103,9 +97,6 @@ pub fn score(rounds: [Round]) -> Score {
 
   total
 }
-
-// What a tournament came to: each goblin's candy, and how many of all the moves were shares.
-pub data Ledger { candy: List<Int>, shares: Int = 0 }
 
 fn score_match(tournament: Tournament, pair: Pair) -> Score {
   require pair.guest < tournament.goblins.size

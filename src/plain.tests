@@ -1,4 +1,4 @@
-import ./accidents { Chance }
+import ./accidents { Chance, Luck }
 import ./cast
 
 // Returns the moves of two starters, as in "scc/ccs", with a letter for each round.

@@ -1,8 +1,19 @@
-// What a tournament comes to, by the rules. None of this runs. The plain version, the fast one and
-// a replay are each proved to agree with it.
+// What a tournament comes to, by the rules. The plain version, the fast one and a replay are each
+// proved to agree with it. They share its two types, but none of its functions ever runs.
+import ./accidents { Luck }
 import ./candy { Move, Swap, payoff }
-import ./personality { Memory }
-import ./plain { Tournament }
+import ./personality { Memory, Personality }
+
+// One generation's matches. Every goblin meets every other once.
+pub data Tournament {
+  cast: [Personality],
+  goblins: [Size],  // each goblin's personality, as an index into the cast
+  rounds: Size,
+  luck: Luck,
+} where every kind in goblins { kind < cast.size }
+
+// What a tournament came to: each goblin's candy, and how many of all the moves were shares.
+pub data Ledger { candy: List<Int>, shares: Int = 0 }
 
 // Whether these two meet, with the first as the host.
 pub spec fn is_match(tournament: Tournament, host: Int, guest: Int) -> Bool {
@@ -93,7 +104,7 @@ pub spec fn total_shares(tournament: Tournament) -> Int {
   range_list(0, tournament.goblins.size).sum(host => hosted_shares(tournament, host))
 }
 
-pub spec fn is_the_ledger(tournament: Tournament, ledger: plain.Ledger) -> Bool {
+pub spec fn is_the_ledger(tournament: Tournament, ledger: Ledger) -> Bool {
   ledger.candy.size == tournament.goblins.size
     and (every goblin, earned in ledger.candy { earned == total_candy(tournament, goblin) })
     and ledger.shares == total_shares(tournament)

@@ -5,8 +5,8 @@ part proofs/village
 import ./accidents { Chance, Luck }
 import ./fast { Arena, Cores }
 import ./personality { Personality }
-import ./plain { Ledger, Tournament }
-import ./rulebook { is_the_ledger }
+import ./plain
+import ./rulebook { Ledger, Tournament, is_the_ledger }
 import ./succession { Turnover }
 
 pub type Engine = fast | plain
