@@ -19,6 +19,17 @@ pub fn Memory.mirrored(self) -> Memory {
   }
 }
 
+// The other goblin remembers the same rounds, from its own side. The rulebook uses `mirrored` too,
+// so agreeing with the rulebook wouldn't show that.
+pub proof fn both_remember_the_same_rounds(older: Swap, newer: Swap) {
+  first = Swap { mine: older.theirs, theirs: older.mine }
+  second = Swap { mine: newer.theirs, theirs: newer.mine }
+  claim Memory {}.mirrored() == Memory {}
+  claim Memory { last: newer }.mirrored() == Memory { last: second }
+  claim Memory { last: newer, before_last: older }.mirrored()
+    == Memory { last: second, before_last: first }
+}
+
 // The 21 memories that a goblin can have: 1 in the first round, 4 in the second, and 16 from then
 // on.
 pub const possible_memories: List<Memory> = list_memories()

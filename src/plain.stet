@@ -48,18 +48,6 @@ fn carry_out(meant: Move, has_accident: Bool) -> Move {
   if has_accident { meant.opposite() } else { meant }
 }
 
-// The guest remembers the same rounds as the host, from its own side.
-claim every older: Swap {
-  every newer: Swap {
-    first = Swap { mine: older.theirs, theirs: older.mine }
-    second = Swap { mine: newer.theirs, theirs: newer.mine }
-    Memory {}.mirrored() == Memory {}
-      and Memory { last: newer }.mirrored() == Memory { last: second }
-      and Memory { last: newer, before_last: older }.mirrored()
-        == Memory { last: second, before_last: first }
-  }
-}
-
 // Each goblin remembers the moves that were made, chooses as its personality says, and does what it
 // chose unless it has an accident.
 spec fn is_by_the_rules(tournament: Tournament, pair: Pair, rounds: [Round], at: Int) -> Bool {
