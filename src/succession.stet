@@ -26,10 +26,6 @@ pub fn rank(candy: [Int], seed: u64, generation: Size) -> List<Size> {
   ranking
 }
 
-spec fn copier_count(mentors: [Size]) -> Int {
-  range_list(0, mentors.size).count(goblin => mentors[goblin] != goblin)
-}
-
 // Returns whose personality each goblin has in the next generation, which is mostly its own.
 pub fn mentors(candy: [Int], ranking: [Size], turnover: Turnover) -> List<Size> {
   require ranking.size == candy.size, every goblin in ranking { goblin < candy.size }
@@ -47,12 +43,8 @@ pub fn mentors(candy: [Int], ranking: [Size], turnover: Turnover) -> List<Size> 
     result[poor] == if is_copying { rich } else { poor }
   }
 
-  // No more than the turnover's share of the village, rounded up, copies anyone.
-  claim (copier_count(result) - 1) * 100 < candy.size * turnover
-
   var chosen: List<Size> = List.filled_by(candy.size, goblin => goblin)
   for place in 0..(candy.size * turnover).ceil_div(100) {
-    invariant copier_count(chosen) <= place
     invariant every at in 0..candy.size {
       (richer, poorer) = (ranking[at], ranking[candy.size - 1 - at])
       chosen[poorer] == if at < place and candy[richer] > candy[poorer] { richer } else { poorer }

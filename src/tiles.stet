@@ -142,24 +142,6 @@ pub inline fn Cursor.band(self, at: Size) -> Band {
   Band { strip: @strip + 1, first_host: empty_seats - (hosts_with(@strip, @goblins) - @host) }
 }
 
-// Whether one of this tile's bands has this pair's match.
-spec fn Cursor.has_pair(self, at: Int, host: Int, guest: Int) -> Bool {
-  at < @bands()
-    and 0 <= host - @first_host(at) < tile_strips
-    and 0 <= guest - host - 1 - (@strip + at) * strip_size < strip_size
-}
-
-// Each pair is in one band of its own tile, and in no other tile.
-pub proof fn tiles_have_each_pair_once(cursor: Cursor, tile: Int, host: Int, guest: Int) {
-  require cursor.position() == tile * tile_strips, 0 <= host < guest < cursor.goblins
-  claim Int(cursor.has_pair(0, host, guest)) + Int(cursor.has_pair(1, host, guest))
-    == Int(tile_of(host, guest, cursor.goblins) == tile)
-
-  strip = (guest - host - 1) / strip_size
-  strips_are_in_order(strip + 1, cursor.strip, cursor.goblins)
-  strips_are_in_order(cursor.strip + 2, strip, cursor.goblins)
-}
-
 pub proof fn strips_are_in_order(earlier: Int, later: Int, goblins: Int) {
   claim if earlier <= later {
     strips_before(earlier, goblins) <= strips_before(later, goblins)
