@@ -124,5 +124,7 @@ inline fn bits_from(low: u32, high: u32, skipped: u32) -> u32 {
       }
   }
 
+  // `high` has to move by 32 - skipped, which may be 32, and a u32 can only be shifted by up to 31.
+  // Two shifts get there without a branch.
   (low >> skipped) | ((high <<% 1) <<% (31 - skipped))
 }

@@ -22,6 +22,9 @@ pub fn rank(candy: [Int], seed: u64, generation: Size) -> List<Size> {
   var ranking: List<Size> = List.filled_by(candy.size, goblin => goblin)
   var lots = random.stream(seed, generation)
   lots.shuffle(edit ranking)
+
+  // The sort is stable, so ties keep the lots' order. `~n` is -n - 1, which puts the richest first
+  // as `-n` would, but can't overflow.
   ranking.sort_by_int(goblin => ~candy[goblin])
   ranking
 }
