@@ -1,6 +1,6 @@
 // Draws a history: trust as a tall chart, and below it a line for each personality's numbers.
 import unicode
-import ./tables { trust_text }
+import ./trust
 import ./village { Census, Setup }
 
 // With the labels on both sides, this fits in 80 columns.
@@ -52,16 +52,21 @@ fn bars(
   text
 }
 
+// A column has no printed figure, so its color goes by its unrounded average.
 fn trust_color(percent: F64) -> Color {
-  if percent >= 60.0 { :green } else if percent >= 40.0 { :yellow } else { :red }
+  match trust.level(percent) {
+    :high => :green
+    :mixed => :yellow
+    :low => :red
+  }
 }
 
 fn trust_chart(history: [Census], margin: Int, has_color: Bool) -> Text {
-  trust = columns(history, census => census.trust())
+  percents = columns(history, trust.unrounded)
   var text = "Trust (how many of the moves were shares)\n"
   for line in reverse 0..height {
     label = if line % 2 == 1 { "{(line + 1) * 100 / height}%" } else { "" }
-    text.add("{label.pad_start(margin)} │{bars(trust, line, height, has_color, trust_color)}│\n")
+    text.add("{label.pad_start(margin)} │{bars(percents, line, height, has_color, trust_color)}│\n")
   }
 
   text.add("{"0%".pad_start(margin)} └{"─".repeat(width)}┘\n")
@@ -84,11 +89,11 @@ fn personality_lines(setup: Setup, history: [Census], margin: Int, has_color: Bo
 }
 
 fn summary(history: [Census]) -> Text {
-  lowest = history.find_min_by(census => census.trust()) else panic("a history isn't empty")
-  highest = history.find_max_by(census => census.trust()) else panic("a history isn't empty")
-  "Trust began at {trust_text(history[0])} and ended at {trust_text(history[history.size - 1])}.\n"
-    + "It was lowest in generation {lowest + 1} ({trust_text(history[lowest])}), "
-    + "and highest in generation {highest + 1} ({trust_text(history[highest])}).\n"
+  lowest = history.find_min_by(trust.unrounded) else panic("a history isn't empty")
+  highest = history.find_max_by(trust.unrounded) else panic("a history isn't empty")
+  "Trust began at {trust.text(history[0])} and ended at {trust.text(history[history.size - 1])}.\n"
+    + "It was lowest in generation {lowest + 1} ({trust.text(history[lowest])}), "
+    + "and highest in generation {highest + 1} ({trust.text(history[highest])}).\n"
 }
 
 pub fn draw(setup: Setup, history: [Census], has_color: Bool) -> Text {
@@ -99,6 +104,6 @@ pub fn draw(setup: Setup, history: [Census], has_color: Bool) -> Text {
     margin = max(margin, unicode.display_width(personality.name))
   }
 
-  trust = trust_chart(history, margin, has_color)
-  "{trust}\n{personality_lines(setup, history, margin, has_color)}\n{summary(history)}"
+  top = trust_chart(history, margin, has_color)
+  "{top}\n{personality_lines(setup, history, margin, has_color)}\n{summary(history)}"
 }

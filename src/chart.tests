@@ -39,18 +39,25 @@ test "a short history is stretched to fill the chart" {
 
 test "a long history is averaged" {
   history = history_of(List.filled_by(100, n => n))
-  expect columns(history, census => census.trust()) == List.filled_by(50, n => 2.0 * F64(n) + 0.5)
+  expect columns(history, trust.unrounded) == List.filled_by(50, n => 2.0 * F64(n) + 0.5)
 }
 
 test "no generation is left out, however many there are" (extra: u8, place: u8) {
   size = Int(extra) + 1
   history = history_of(List.filled_by(size, n => Int(n == Int(place) % size)))
-  expect columns(history, census => census.trust()).any(percent => percent > 0.0)
+  expect columns(history, trust.unrounded).any(percent => percent > 0.0)
 }
 
 test "high trust is green, and low trust is red" {
   bottom = drawing([90, 10], has_color: true)[10]
   expect bottom.contains("│\u{1b}[32m█") and bottom.ends_with("\u{1b}[31m█\u{1b}[0m│")
+}
+
+test "a column's color goes by its unrounded average" {
+  (shares, color) = each((3996, Color.red), (5996, Color.yellow))
+  history = [Census { counts: [], candy: 0, shares, moves: 10_000 }]
+  bottom = trust_chart(history, 10, has_color: true).lines()[height]
+  expect bottom.count(paint("█", color)) == width
 }
 
 test trust_color {

@@ -178,26 +178,6 @@ test "a history has no heading" with scenarios {
   })
 }
 
-test "trust that's exactly halfway is rounded up, and just under that down" with scenarios {
-  on_a_machine(() => {
-    write_goblins("two.txt", [:kind, :once])
-    options = "two.txt --goblins 2 --accidents 0"
-    expect_output("history {options} --rounds 1000 --generations 2", [
-      "Generation  Trust  Candy  Kind  Once",
-      "         1  50.1%   5001     1     1",
-      "         2   0.1%   2004     0     2",
-    ])
-    expect_output("history {options} --rounds 1001 --generations 1", [
-      "Generation  Trust  Candy  Kind  Once",
-      "         1  50.0%   5006     1     1",
-    ])
-    expect printed("run {options} --rounds 1000 --generations 2").last_items(2) == [
-      "Trust began at 50.1% and ended at 0.1%.",
-      "It was lowest in generation 2 (0.1%), and highest in generation 1 (50.1%).",
-    ]
-  })
-}
-
 // Returns the heading of a run, which each of the commands that check it has to have too.
 fn shared_heading(arguments: [Text]) -> List<Text> {
   options = shlex.join(arguments)
@@ -743,32 +723,6 @@ test "a personality that's alone wins, and trust that's printed as 60.0% is high
       "",
       "Place  Personality  Points  Wins  Survived  Began  Ended  Lasted",
       "    1  Kind              0     1         1      2      2       1",
-    ])
-  })
-}
-
-// Seed 25 has 58.95% and seed 28 has 59.05%.
-test "a contest rounds trust that's exactly halfway up" with scenarios {
-  on_a_machine(() => {
-    write_goblins("kind.txt", [:kind])
-    command =
-      "contest 4 kind.txt --goblins 2 --rounds 1000 --accidents 40 --generations 1 --seed 25"
-    expect_output(command, [
-      "2 goblins, 1,000 rounds a match, 40% accidents, 3% turnover, seed 25",
-      "Personalities: kind.txt",
-      "",
-      "4 villages of 1 generation",
-      "",
-      "Seed  Trust  Winner",
-      "  25  59.0%  Kind",
-      "  26  60.4%  Kind",
-      "  27  60.1%  Kind",
-      "  28  59.1%  Kind",
-      "",
-      "Trust ended high in 2, mixed in 2 and low in 0.",
-      "",
-      "Place  Personality  Points  Wins  Survived  Began  Ended  Lasted",
-      "    1  Kind              0     4         4      2      2       1",
     ])
   })
 }

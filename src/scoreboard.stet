@@ -3,8 +3,8 @@ import unicode
 import ./contest { Contest, Entrant, Outcome }
 import ./league { Spread }
 import ./scoring
-import ./tables { trust_text }
-import ./village { Census, Setup }
+import ./trust
+import ./village { Setup }
 
 fn name_of(setup: Setup, entrant: Entrant) -> Text { setup.cast[entrant.kind].name }
 
@@ -22,7 +22,7 @@ fn seed_table(setup: Setup, played: Contest) -> Text {
   for outcome in played.outcomes {
     rows.push([
       "{outcome.seed}",
-      trust_text(outcome.last),
+      trust.text(outcome.last),
       winners(setup, played.entrants, outcome),
     ])
   }
@@ -30,16 +30,8 @@ fn seed_table(setup: Setup, played: Contest) -> Text {
   unicode.format_table(rows, [:right, :right, :left])
 }
 
-type Level = high | mixed | low
-
-// This reads the printed figure back, so that a class can check the count from the table.
-fn trust_level(census: Census) -> Level {
-  percent = trust_text(census).trim_suffix("%").to_float() else panic("trust is a number")
-  if percent >= 60.0 { :high } else if percent < 40.0 { :low } else { :mixed }
-}
-
 fn trust_line(outcomes: [Outcome]) -> Text {
-  levels = outcomes.map(outcome => trust_level(outcome.last))
+  levels = outcomes.map(outcome => trust.printed_level(outcome.last))
   "Trust ended high in {levels.count(level => level == :high)}, "
     + "mixed in {levels.count(level => level == :mixed)} "
     + "and low in {levels.count(level => level == :low)}.\n"

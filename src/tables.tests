@@ -26,11 +26,3 @@ test "the standings give each goblin's candy, and its next personality" (
   expect listed.sorted() == List.filled_by(founders.size, goblin => goblin)
   expect listed.reversed().map(goblin => parents.ledger.candy[goblin]).is_sorted()
 }
-
-test "trust is only printed as none or all if that's exact" {
-  shown = [0, 1, 5000, 9999, 10_000].map(shares => {
-    trust_text(Census { counts: [], candy: 0, shares, moves: 10_000 })
-  })
-
-  expect shown == ["0.0%", "0.1%", "50.0%", "99.9%", "100.0%"]
-}

@@ -126,10 +126,6 @@ pub fn Setup.generation(self, number: Int) -> Generation uses nothing {
 // What the history keeps of a generation. `counts` has the number of goblins of each personality.
 pub data Census { counts: List<Int>, candy: Int, shares: Int, moves: Int }
 
-// Trust is the percentage of the moves made that were shares. A float is close enough to draw, but
-// may be on the wrong side of a half, so print it by `tables.trust_text`.
-pub fn Census.trust(self) -> F64 { 100.0 * F64(@shares) / F64(@moves) }
-
 spec fn is_census_of(census: Census, generation: Generation, kinds: Int, rounds: Int) -> Bool {
   size = generation.goblins.size
   census.counts.size == kinds
