@@ -2,6 +2,24 @@
 import unicode
 import ./personality { Personality }
 
+// What one --start asks for.
+pub data Wish { name: Text, count: Size }
+
+pub Wish is Shown {
+  fn text(self) -> Text { "{@name}={@count}" }
+}
+
+pub Wish is FromText {
+  misfit = "takes a name and a number of goblins, as in Sunny=20"
+
+  // A name may have = in it, so the count follows the last one.
+  fn read(text: Str) -> Wish? {
+    (name, some(digits)) = text.cut_last('=') else return none
+    if name.is_empty() { return none }
+    Wish { name, count: try Size.of(try digits.to_int()) }
+  }
+}
+
 pub type Refusal = unknown(Text) | repeated(Text) | too_many | too_few | no_room
 
 pub fn Refusal.advice(self) -> Text {
@@ -19,17 +37,17 @@ pub fn kind_named(cast: [Personality], name: Str) -> Size? {
   cast.find_where(other => unicode.name_key(other.name) == unicode.name_key(name))
 }
 
-spec fn is_wished(cast: [Personality], wishes: [(Text, Size)], kind: Int) -> Bool {
-  any wish in wishes { kind_named(cast, wish.0) == kind }
+spec fn is_wished(cast: [Personality], wishes: [Wish], kind: Int) -> Bool {
+  any wish in wishes { kind_named(cast, wish.name) == kind }
 }
 
 // Returns each goblin's personality, in the cast's order. Those named in `wishes` get that many
 // goblins, and the others share the rest evenly, with any left over going to the earliest.
-pub fn deal(cast: [Personality], size: Size, wishes: [(Text, Size)]) -> List<Size> {
+pub fn deal(cast: [Personality], size: Size, wishes: [Wish]) -> List<Size> {
   claim if succeeds { result.size == size and is_in_order(result, cast.size) }
   claim if succeeds {
     every wish in wishes {
-      kind_named(cast, wish.0) is some(kind) and result.count_of(kind) == wish.1
+      kind_named(cast, wish.name) is some(kind) and result.count_of(kind) == wish.count
     }
   }
 
@@ -45,7 +63,7 @@ pub fn deal(cast: [Personality], size: Size, wishes: [(Text, Size)]) -> List<Siz
   }
 
   // It's only refused if the wishes can't be met.
-  spec left = size - wishes.sum(wish => wish.1)
+  spec left = size - wishes.sum(wish => wish.count)
   spec others = cast.size - wishes.size
   claim succeeds
     == (are_distinct_kinds(cast, wishes) and others <= left and (others > 0 or left == 0))
@@ -54,10 +72,10 @@ pub fn deal(cast: [Personality], size: Size, wishes: [(Text, Size)]) -> List<Siz
 }
 
 // Whether each wish names a personality, and no two name the same one.
-spec fn are_distinct_kinds(cast: [Personality], wishes: [(Text, Size)]) -> Bool {
+spec fn are_distinct_kinds(cast: [Personality], wishes: [Wish]) -> Bool {
   every at, wish in wishes {
-    kind_named(cast, wish.0) is not none and every earlier in 0..at {
-      kind_named(cast, wishes[earlier].0) != kind_named(cast, wish.0)
+    kind_named(cast, wish.name) is not none and every earlier in 0..at {
+      kind_named(cast, wishes[earlier].name) != kind_named(cast, wish.name)
     }
   }
 }
@@ -66,16 +84,16 @@ spec fn is_in_order(goblins: [Size], kinds: Int) -> Bool {
   every at, kind in goblins { kind < kinds and (at == 0 or goblins[at - 1] <= kind) }
 }
 
-spec fn total_wished(wished: [Size?]) -> Int { wished.sum(wish => wish else 0) }
-spec fn unwished_count(wished: [Size?]) -> Int { wished.count(wish => wish is none) }
+spec fn total_wished(wished: [Size?]) -> Int { wished.sum(asked => asked else 0) }
+spec fn unwished_count(wished: [Size?]) -> Int { wished.count(asked => asked is none) }
 
 // Returns how many goblins of each personality are asked for.
-fn wished_counts(cast: [Personality], size: Size, wishes: [(Text, Size)]) -> List<Size?> {
-  claim succeeds == (are_distinct_kinds(cast, wishes) and wishes.sum(wish => wish.1) <= size)
+fn wished_counts(cast: [Personality], size: Size, wishes: [Wish]) -> List<Size?> {
+  claim succeeds == (are_distinct_kinds(cast, wishes) and wishes.sum(wish => wish.count) <= size)
   claim if succeeds { holds_wishes(result, cast, wishes) }
 
   var wished = List<Size?>.filled(cast.size, none), left = size
-  for at, (name, count) in wishes {
+  for at, Wish { name, count } in wishes {
     invariant are_distinct_kinds(cast, wishes[..at]) and holds_wishes(wished, cast, wishes[..at])
     invariant left == size - total_wished(wished)
 
@@ -89,12 +107,14 @@ fn wished_counts(cast: [Personality], size: Size, wishes: [(Text, Size)]) -> Lis
   wished
 }
 
-spec fn holds_wishes(wished: [Size?], cast: [Personality], wishes: [(Text, Size)]) -> Bool {
+spec fn holds_wishes(wished: [Size?], cast: [Personality], wishes: [Wish]) -> Bool {
   wished.size == cast.size
-    and total_wished(wished) == wishes.sum(wish => wish.1)
+    and total_wished(wished) == wishes.sum(wish => wish.count)
     and unwished_count(wished) == cast.size - wishes.size
     and (every wish in wishes {
-      kind_named(cast, wish.0) is some(kind) and kind < wished.size and wished[kind] == wish.1
+      kind_named(cast, wish.name) is some(kind)
+        and kind < wished.size
+        and wished[kind] == wish.count
     })
     and every kind, count in wished { count is none or is_wished(cast, wishes, kind) }
 }
@@ -105,8 +125,8 @@ fn share_out(wished: [Size?], size: Size) -> List<Size> {
   claim succeeds == (unwished_count(wished) <= spare and (unwished_count(wished) > 0 or spare == 0))
   claim if succeeds { result.size == size and is_in_order(result, wished.size) }
   claim if succeeds {
-    every kind, wish in wished {
-      if wish is some(count) {
+    every kind, asked in wished {
+      if asked is some(count) {
         result.count_of(kind) == count
       } else {
         result.count_of(kind) >= 1 and every earlier in 0..kind {
@@ -116,13 +136,13 @@ fn share_out(wished: [Size?], size: Size) -> List<Size> {
     }
   }
 
-  var left = size - wished.sum(wish => wish else 0), others = wished.count(wish => wish is none)
+  var left = size - wished.sum(asked => asked else 0), others = wished.count(asked => asked is none)
   if others == 0 and left > 0 { fail Refusal.too_few }
   if others > left { fail Refusal.no_room }
 
   spec least = if others > 0 { left / others } else { 1 }
   var goblins = List<Size>()
-  for kind, wish in wished {
+  for kind, asked in wished {
     invariant others == unwished_count(wished[kind..]) and least >= 1
     invariant goblins.size + left + total_wished(wished[kind..]) == size
     invariant least * others <= left <= (least + 1) * others
@@ -140,17 +160,17 @@ fn share_out(wished: [Size?], size: Size) -> List<Size> {
       }
     }
 
-    count = wish else left.ceil_div(others)
+    count = asked else left.ceil_div(others)
     goblins.grow_by(count, kind)
-    if wish is none { (left, others) = (left - count, others - 1) }
+    if asked is none { (left, others) = (left - count, others - 1) }
   }
 
   goblins
 }
 
 // If `deal` leaves goblins over, returns the next larger size at which it wouldn't.
-pub fn next_even_size(cast: [Personality], size: Size, wishes: [(Text, Size)]) -> Int? {
-  (left, others) = (size - wishes.sum(wish => wish.1), cast.size - wishes.size)
+pub fn next_even_size(cast: [Personality], size: Size, wishes: [Wish]) -> Int? {
+  (left, others) = (size - wishes.sum(wish => wish.count), cast.size - wishes.size)
   if others == 0 or left % others == 0 { return none }
   size + others - left % others
 }

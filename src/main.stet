@@ -10,7 +10,7 @@ import ./cast
 import ./chart
 import ./contest
 import ./fast
-import ./founders
+import ./founders { Wish }
 import ./personality { Personality }
 import ./replay
 import ./scoreboard
@@ -67,23 +67,6 @@ Villages is FromText {
   }
 }
 
-// What one --start asks for. A name may have = in it, so the count follows the last one.
-type Wish { name: Text, count: Size }
-
-Wish is Shown {
-  fn text(self) -> Text { "{@name}={@count}" }
-}
-
-Wish is FromText {
-  misfit = "takes a name and a number of goblins, as in Sunny=20"
-
-  fn read(text: Str) -> Wish? {
-    (name, some(digits)) = text.cut_last('=') else return none
-    if name.is_empty() { return none }
-    Wish { name, count: try Size.of(try digits.to_int()) }
-  }
-}
-
 Options is cli.Cli {
   accidents as "--accidents PERCENT",
   turnover as "--turnover PERCENT",
@@ -120,8 +103,6 @@ fn Options.read_cast(self, files: [cli.File]) -> List<Personality> {
   personalities
 }
 
-fn Options.wishes(self) -> List<(Text, Size)> { @start.map(wish => (wish.name, wish.count)) }
-
 fn Options.setup(self, files: [cli.File]) -> Setup {
   claim if succeeds {
     result.founders.size == @goblins
@@ -142,7 +123,7 @@ fn Options.setup(self, files: [cli.File]) -> Setup {
   fast.wake_cores(@goblins, @rounds, core_count)
 
   personalities = @read_cast(files)
-  first_goblins = founders.deal(personalities, @goblins, @wishes()) catch refusal {
+  first_goblins = founders.deal(personalities, @goblins, @start) catch refusal {
     fail Refused { message: refusal.advice() }
   }
 
@@ -220,7 +201,7 @@ fn run(options: Options) -> Text {
       }
 
       played = contest.play(setup, last_seed, options.generations)
-      even_size = founders.next_even_size(setup.cast, options.goblins, options.wishes())
+      even_size = founders.next_even_size(setup.cast, options.goblins, options.start)
       options.heading(files, setup)
         + scoreboard.report(setup, played, options.generations, even_size)
     }
