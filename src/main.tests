@@ -5,6 +5,8 @@ import server/scenarios { CommandResult, run_command }
 import ./helpers {
   below_heading, expect_output, expect_refusal, on_a_machine, printed, write_goblins,
 }
+import ./succession
+import ./candy
 
 test "cheating spreads through a village that never answers it" with scenarios {
   on_a_machine(() => {
@@ -354,49 +356,12 @@ test "whatever the files are called, the heading reads back as what was asked fo
   })
 }
 
-// Returns the options that a command's help lists.
-fn options_of(command: Str) -> Set<Text> {
-  lines = printed("{command} --help").filter(line => line.starts_with("-"))
-  Set.of(lines.map(line => copy line.cut(' ').0))
-}
-
-test "every option of a run is known to the commands that check it" with scenarios {
-  on_a_machine(() => {
-    expect options_of("run").has("--seed")
-    command = each("contest", "history", "standings", "matches", "replay")
-    expect options_of(command) == options_of("run")
-  })
-}
-
 test "the starters are printed as a file that gives the same history" with scenarios {
   on_a_machine(() => {
     scenarios.write_file("saved", run_command("starters").stdout)
     options = "--goblins 10 --rounds 6 --generations 3"
     expect printed("history saved {options}") == printed("history {options}")
     expect printed("history --seed 2 {options}") != printed("history {options}")
-  })
-}
-
-test "--start can name a goblin that has = in its name" with scenarios {
-  on_a_machine(() => {
-    write_goblins("mean", [:mean])
-    scenarios.write_file("happy", "goblin Happy=)\n  otherwise: share\n")
-    options = "--goblins 4 --rounds 10 --accidents 0 --generations 1"
-    expect printed("history happy mean {options} --start Happy=)=3")[1] == "1 75.0% 330 3 1"
-  })
-}
-
-test "--start can name any goblin that a file can" with scenarios {
-  on_a_machine(() => {
-    write_goblins("mean", [:mean])
-    symbols = List.filled_by(94, at => Char(u8(33 + at))) + "ë小🧌".char_list()
-    for symbol in symbols.filter(symbol => symbol != '#') {
-      file = "goblin {symbol}a{symbol}\n  otherwise: share\n"
-      scenarios.write_file("odd", file)
-      start = shlex.join(["--start={cast.parse(file)[0].name}=3"])
-      options = "--goblins 4 --rounds 1 --accidents 0 --generations 1"
-      expect printed("history odd mean {options} {start}")[1] == "1 75.0% 33 3 1"
-    }
   })
 }
 
@@ -540,34 +505,6 @@ test "whatever bytes a file holds, a refusal names the line to mend" (scraps: Li
   })
 }
 
-test "settings that make no sense are refused" with scenarios {
-  on_a_machine(() => {
-    write_goblins("kind", [:kind])
-    expect_refusal("history --start Bob=1", "--start names Bob, but there's no such personality")
-    for (option, message) in [
-      ("--goblins 1", "at least 2"),
-      ("--rounds 0", "at least 1"),
-      ("--generations 0", "at least 1"),
-      ("--accidents 100.5", "from 0 to 100"),
-      ("--accidents nan", "--accidents"),
-      ("--turnover 51", "from 0 to 50"),
-      ("--goblins 4000000000", "too much candy"),
-      ("--start Sunny", "as in Sunny=20"),
-      ("--start =3", "as in Sunny=20"),
-      ("--start Sunny=-1", "as in Sunny=20"),
-      ("--start Sunny=few", "as in Sunny=20"),
-      ("--start Sunny=1 --start sunny=2", "names sunny twice"),
-      ("--start Sunny=201", "more goblins than --goblins allows"),
-      ("kind --start Kind=199", "have to add up to --goblins"),
-      ("--goblins 8", "aren't enough goblins"),
-    ] {
-      result = run_command("history {option}")
-      expect result.exit_code == 2 and result.stdout == "" and result.stderr.contains(message)
-      expect run_command("contest 2 {option}") == run_command("run {option}")
-    }
-  })
-}
-
 test "a contest gives each seed's trust and winner" with scenarios {
   on_a_machine(() => {
     write_goblins("ann.txt", [:kind])
@@ -611,23 +548,6 @@ test "a contest is refused if its seeds would run out" with scenarios {
       "contest {arguments}",
       "the last seed would pass 18446744073709551615, so lower --seed or play fewer villages",
     )
-  })
-}
-
-test "the number of villages is a whole number, at least 1" with scenarios {
-  on_a_machine(() => {
-    write_goblins("kind", [:kind])
-    expect_refusal(
-      "contest {each("0", "-1", "1.5", "few", "kind", "9".repeat(50))}",
-      "VILLAGES has to be a whole number, from 1 to as many as there are seeds from --seed on (see --help)",
-    )
-  })
-}
-
-test "the help tells of a contest, and of how to look into one of its villages" with scenarios {
-  on_a_machine(() => {
-    help = printed(each("--help", "contest --help")).join(" ")
-    expect help.contains("VILLAGES [FILES...]") and help.contains("that village's --seed")
   })
 }
 
@@ -980,12 +900,6 @@ test "leaving out --with-starters or a file changes the heading" with scenarios 
     choices: List<List<Text>> = [[file, "--with-starters"], [file], ["--with-starters"]]
     headings = choices.map(given => shared_heading(given + ["--goblins=10", "--rounds=1"]))
     expect Set.of(headings).size == choices.size
-  })
-}
-
-test "the help tells of --with-starters" with scenarios {
-  on_a_machine(() => {
-    expect options_of("").has("--with-starters") and options_of("run").has("--with-starters")
   })
 }
 
