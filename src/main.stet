@@ -1,4 +1,4 @@
-// The command line. Only this module reads files or prints.
+// The command line. Only this module prints.
 import cli
 import cores
 import io
@@ -6,6 +6,7 @@ import system
 import terminal
 import ./accidents
 import ./cast
+import ./cast_files
 import ./chart
 import ./contest
 import ./fast
@@ -16,29 +17,6 @@ import ./replay
 import ./scoreboard
 import ./tables
 import ./village { Setup }
-
-fn read_cast(options: Options, files: [cli.File]) -> List<Personality> {
-  var personalities = if options.has_starters(files) {
-    cast.starters()
-  } else {
-    List<Personality>()
-  }
-
-  for file in files {
-    bytes = io.read(file.path()) catch e { fail Refused { message: "{e}" } }
-    found = cast.parse(cast.decode(bytes), personalities) catch mistake {
-      fail Refused { message: "{file.text()}, line {mistake.line}: {mistake.problem.advice}" }
-    }
-
-    if found.is_empty() {
-      fail Refused { message: "{file.text()} has no goblins in it" }
-    }
-
-    personalities.append(found)
-  }
-
-  personalities
-}
 
 fn setup_for(options: Options, files: [cli.File]) -> Setup {
   claim if succeeds {
@@ -60,7 +38,7 @@ fn setup_for(options: Options, files: [cli.File]) -> Setup {
   core_count = if options.plain { 1 } else { cores.count() }
   fast.wake_cores(options.goblins, options.rounds, core_count)
 
-  personalities = read_cast(options, files)
+  personalities = cast_files.read_cast(options, files)
   first_goblins = founders.deal(personalities, options.goblins, options.start) catch refusal {
     fail Refused { message: refusal.advice() }
   }
