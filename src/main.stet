@@ -11,8 +11,8 @@ import ./chart
 import ./contest
 import ./fast
 import ./founders
+import ./heading
 import ./options { Options, Refused }
-import ./personality { Personality }
 import ./replay
 import ./scoreboard
 import ./tables
@@ -55,50 +55,13 @@ fn setup_for(options: Options, files: [cli.File]) -> Setup {
   }
 }
 
-// Returns each --start as its goblin's file spells it, in the order of the cast.
-fn starts(options: Options, personalities: [Personality]) -> List<Text> {
-  wishes = options.start.map(wish => {
-    kind = founders.kind_named(personalities, wish.name) else panic("the wishes have been met")
-    (kind, wish.count)
-  })
-
-  wishes.sorted().map(((kind, count)) => "{personalities[kind].name}={count}")
-}
-
-const starters_label = "the starters"
-
-// Quotes a file's name if it could pass for another part of a heading.
-fn file_label(name: Str) -> Text {
-  could_mislead = name == starters_label or name.chars.any(c => c is ',' | ';' | '"')
-  if could_mislead { "\"{name.replace(`"`, `""`)}\"" } else { name }
-}
-
-// Says where the personalities came from, in the order of the cast.
-fn sources_text(options: Options, files: [cli.File]) -> Text {
-  var names = files.map(file => file_label(file.text()))
-  if options.has_starters(files) { names.insert(0, starters_label) }
-  names.join(", ")
-}
-
-// Says which village this is, so that a class can see that it's checking the one that it ran.
-fn heading(options: Options, files: [cli.File], setup: Setup) -> Text {
-  var sources = "Personalities: {sources_text(options, files)}"
-  if not options.start.is_empty() {
-    sources.add("; starting with {starts(options, setup.cast).join(", ")}")
-  }
-
-  "{options.goblins} goblins, {options.rounds.with_noun("round", "rounds")} a match, {options.accidents}% accidents, "
-    + "{options.turnover}% turnover, seed {options.seed}\n"
-    + "{system.unquoted_line(sources)}\n\n"  // A file's name may hold a line break.
-}
-
 // Returns what the command prints.
 fn run(options: Options) -> Text {
   match options.command {
     :run(files) => {
       setup = setup_for(options, files)
       has_color = terminal.palette(:output) is not (:plain | :no_color)
-      heading(options, files, setup)
+      heading.text(options, files, setup)
         + chart.draw(setup, setup.history(options.generations), has_color)
     }
     :contest(villages, files) => {
@@ -109,7 +72,7 @@ fn run(options: Options) -> Text {
 
       played = contest.play(setup, last_seed, options.generations)
       even_size = founders.next_even_size(setup.cast, options.goblins, options.start)
-      heading(options, files, setup)
+      heading.text(options, files, setup)
         + scoreboard.report(setup, played, options.generations, even_size)
     }
     :history(files) => {
@@ -118,18 +81,19 @@ fn run(options: Options) -> Text {
     }
     :standings(number, files) => {
       setup = setup_for(options, files)
-      heading(options, files, setup) + tables.standings(setup, setup.generation(number))
+      heading.text(options, files, setup) + tables.standings(setup, setup.generation(number))
     }
     :matches(number, goblin, files) => {
       me = options.goblin_index(goblin)
       setup = setup_for(options, files)
-      heading(options, files, setup) + replay.matches(setup, setup.generation(number), me)
+      heading.text(options, files, setup) + replay.matches(setup, setup.generation(number), me)
     }
     :replay(number, goblin, other, files) => {
       (me, them) = (options.goblin_index(goblin), options.goblin_index(other))
       if me == them { fail Refused { message: "a goblin doesn't meet itself" } }
       setup = setup_for(options, files)
-      heading(options, files, setup) + replay.one_match(setup, setup.generation(number), me, them)
+      heading.text(options, files, setup)
+        + replay.one_match(setup, setup.generation(number), me, them)
     }
     :starters => cast.starter_text()
   }
