@@ -1,4 +1,4 @@
-// The command line. Only this module prints.
+// Carries out the command that was asked for. Only this module prints.
 import cli
 import cores
 import io
@@ -18,6 +18,7 @@ import ./scoreboard
 import ./tables
 import ./village { Setup }
 
+// Reads the files, and returns the village that they and the options describe.
 fn setup_for(options: Options, files: [cli.File]) -> Setup {
   claim if succeeds {
     result.founders.size == options.goblins
@@ -56,7 +57,7 @@ fn setup_for(options: Options, files: [cli.File]) -> Setup {
 }
 
 // Returns what the command prints.
-fn run(options: Options) -> Text {
+fn output_of(options: Options) -> Text {
   match options.command {
     :run(files) => {
       setup = setup_for(options, files)
@@ -119,7 +120,7 @@ fn main() -> u8 {
     return cli.report(e)
   }
 
-  output = run(options) catch refused {
+  output = output_of(options) catch refused {
     return io.report(2, "goblins: {system.unquoted_line(refused.message)}")
   }
 
