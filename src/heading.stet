@@ -14,8 +14,8 @@ pub fn text(options: Options, files: [cli.File], setup: Setup) -> Text {
     sources.add("; starting with {starts_text(options.start, setup.cast)}")
   }
 
-  "{options.goblins} goblins, {options.rounds.with_noun("round", "rounds")} a match, {options.accidents}% accidents, "
-    + "{options.turnover}% turnover, seed {options.seed}\n"
+  "{options.goblins} goblins, {options.rounds.with_noun("round", "rounds")} a match, "
+    + "{options.accidents}% accidents, {options.turnover}% turnover, seed {options.seed}\n"
     + "{system.unquoted_line(sources)}\n\n"  // A file's name may hold a line break.
 }
 
