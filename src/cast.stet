@@ -49,20 +49,15 @@ pub fn parse(text: Str, earlier: [Personality] = []) -> List<Personality> {
   var goblins = List<Personality>(), draft: Draft? = none
   for index, whole_line in tidied(text).lines() {
     line = index + 1
-    (code, comment) = whole_line.cut('#')
-    words = unicode.words(code)
-    [first_word, ..] = words else continue
+    (code, _) = whole_line.cut('#')
+    [first_word, ..] = unicode.words(code) else continue
 
     if first_word.equals_no_case_ascii("goblin") {
-      require_finished(draft)
-
-      // A # that touches the name may be meant as part of it, so it can't begin a comment.
-      if comment is not none and words[1..].last() is some(last) and code.ends_with(last) {
-        fail Mistake { line, problem: :hash_in_name }
+      require_finished(draft)  // The goblin above comes first, since its line is earlier.
+      name = parse_goblin_line(whole_line, edit names) catch problem {
+        fail Mistake { line, problem }
       }
 
-      name = parse_name(words[1..]) else fail Mistake { line, problem: :bad_name }
-      if not names.add(unicode.name_key(name)) { fail Mistake { line, problem: :name_taken } }
       draft = Draft { line, name }
       continue
     }
@@ -103,11 +98,27 @@ fn require_finished(draft: Draft?) {
   if draft is some(goblin) { fail Mistake { line: goblin.line, problem: :no_otherwise } }
 }
 
-// Names are printed as they are, so they can't hold anything that a terminal would act on.
-fn parse_name(words: [Str]) -> Text? {
-  [word] = words else return none
+// After the word `goblin`, a line holds a name of one word, then maybe a colon, and then maybe a
+// space and a comment. This returns the name, and adds it to those that are taken. If the line has
+// several faults, the first one below is reported.
+fn parse_goblin_line(whole_line: Str, edit taken: Set<Text>) -> Text {
+  (code, comment) = whole_line.cut('#')
+  words = unicode.words(code)
+
+  // A # that touches the name may be meant as part of it, so it can't begin a comment.
+  ends_in_name = words is [_, .., last] and code.ends_with(last)
+  if ends_in_name and comment is not none { fail Problem.hash_in_name }
+
+  [_, word] = words else fail Problem.bad_name
+
+  // Every rule has a colon, so a student may well put one after the name too.
   name = word.trim_suffix(":")
-  if name.is_empty() or name.chars.any(c => c.is_unsafe_to_print()) { return none }
+  if name.is_empty() { fail Problem.bad_name }
+
+  // Names are printed as they are, so they can't hold anything that a terminal would act on.
+  if name.chars.any(c => c.is_unsafe_to_print()) { fail Problem.bad_name }
+
+  if not taken.add(unicode.name_key(name)) { fail Problem.name_taken }
   name
 }
 
