@@ -17,6 +17,28 @@ test "a file that can't be used is named" with scenarios {
   })
 }
 
+test "a rule that would never be used is refused at its line" with scenarios {
+  on_a_machine(() => {
+    rules = "  if they cheated: cheat\n  if they cheated twice: share\n  otherwise: share\n"
+    scenarios.write_file("mine.txt", "goblin Mine\n{rules}")
+    expect_refusal(
+      "run mine.txt",
+      "mine.txt, line 3: this rule would never be used, because a rule above it always fits first",
+    )
+  })
+}
+
+test "an unfinished goblin is refused before the next one's name" with scenarios {
+  on_a_machine(() => {
+    ann = "# two goblins\ngoblin Ann\n  at first: cheat\n"
+    scenarios.write_file("mine.txt", "{ann}goblin Bo#2\n  otherwise: share\n")
+    expect_refusal(
+      "history mine.txt",
+      `mine.txt, line 2: this goblin has to end with "otherwise: share" or "otherwise: cheat"`,
+    )
+  })
+}
+
 const no_hash =
   "a name can't have \"#\" in it, so leave it out, or put a space before it to begin a comment"
 
@@ -46,6 +68,21 @@ test "any other # begins a comment" with scenarios {
       "Generation  Trust  Candy  Kind  Mean",
       "         1  50.0%     10     1     1",
       "         2   0.0%      4     0     2",
+    ])
+  })
+}
+
+test "an untidy file from a Windows editor plays under its goblins' names" with scenarios {
+  on_a_machine(() => {
+    zoe = "\u{feff}GOBLIN Zoë: # mine\r\n  Otherwise : Share\r\n"
+    scenarios.write_file("win.txt", "{zoe}\r\ngoblin Happy=)\r\n\totherwise:cheat")
+    command =
+      "history win.txt --goblins 4 --rounds 10 --accidents 0 --generations 3 --start HAPPY=)=1"
+    expect_output(command, [
+      "Generation  Trust  Candy  Zoë  Happy=)",
+      "         1  75.0%    330    3        1",
+      "         2  50.0%    280    2        2",
+      "         3  25.0%    210    1        3",
     ])
   })
 }

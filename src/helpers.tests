@@ -16,6 +16,7 @@ pub table Stock | title: Str   | rules: Str {
   typo          | "Typo"       | "otherwise: chaet"
   zed           | "Zed"        | "if they shared: cheat; otherwise: share"
   ann           | "Ann"        | "at first: cheat; if they cheated: cheat; otherwise: share"
+  sly           | "Sly"        | "at first: cheat; if they shared twice: cheat; if they cheated: cheat; otherwise: share"
   peacemaker    | "Peacemaker" | "at first: share; if I cheated two rounds ago and they cheated: share; if they cheated: cheat; otherwise: share"
 }
 

@@ -41,6 +41,12 @@ test "the number of villages is a whole number, at least 1" with scenarios {
   })
 }
 
+test "--start can't name a goblin twice, in any case" with scenarios {
+  on_a_machine(() => {
+    expect_refusal("standings 1 --start Sunny=1 --start sunny=2", "--start names sunny twice")
+  })
+}
+
 test "--start can name a goblin that has = in its name" with scenarios {
   on_a_machine(() => {
     write_goblins("mean", [:mean])

@@ -70,3 +70,26 @@ test "a contest rounds trust that's exactly halfway up" with scenarios {
     ])
   })
 }
+
+test "in a contest, trust that's printed as 40.0% isn't low" with scenarios {
+  on_a_machine(() => {
+    write_goblins("mean.txt", [:mean])
+    command =
+      "contest 2 mean.txt --goblins 2 --rounds 1000 --accidents 40 --generations 1 --seed 789"
+    expect_output(command, [
+      "2 goblins, 1,000 rounds a match, 40% accidents, 3% turnover, seed 789",
+      "Personalities: mean.txt",
+      "",
+      "2 villages of 1 generation",
+      "",
+      "Seed  Trust  Winner",
+      " 789  40.0%  Mean",
+      " 790  39.5%  Mean",
+      "",
+      "Trust ended high in 0, mixed in 1 and low in 1.",
+      "",
+      "Place  Personality  Points  Wins  Survived  Began  Ended  Lasted",
+      "    1  Mean              0     2         2      2      2       1",
+    ])
+  })
+}
