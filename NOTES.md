@@ -71,7 +71,6 @@ None.
   a name looks the same as a typed `\x0a`.
 
 ### Trust and the chart
-- Trust counts the moves that were made, accidents included.
 - A contest counts trust as high or low by the printed figure, so 59.96% is high.
 - The chart has 50 columns, each the average of its generations. Anything above zero leaves a mark.
 - The chart has colors only on a terminal, and not under NO_COLOR. A column of trust is green from
