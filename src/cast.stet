@@ -49,12 +49,13 @@ pub fn parse(text: Str, earlier: [Personality] = []) -> List<Personality> {
   var goblins = List<Personality>(), draft: Draft? = none
   for index, whole_line in tidied(text).lines() {
     line = index + 1
-    (code, _) = whole_line.cut('#')
-    [first_word, ..] = unicode.words(code) else continue
+    (code, comment) = whole_line.cut('#')
+    words = unicode.words(code)
+    [first_word, ..] = words else continue
 
     if first_word.equals_no_case_ascii("goblin") {
       require_finished(draft)  // The goblin above comes first, since its line is earlier.
-      name = parse_goblin_line(whole_line, edit names) catch problem {
+      name = parse_goblin_line(code, words, comment is not none, edit names) catch problem {
         fail Mistake { line, problem }
       }
 
@@ -99,15 +100,12 @@ fn require_finished(draft: Draft?) {
 }
 
 // After the word `goblin`, a line holds a name of one word, then maybe a colon, and then maybe a
-// space and a comment. This returns the name, and adds it to those that are taken. If the line has
-// several faults, the first one below is reported.
-fn parse_goblin_line(whole_line: Str, edit taken: Set<Text>) -> Text {
-  (code, comment) = whole_line.cut('#')
-  words = unicode.words(code)
-
+// space and a comment. `code` and its `words` stop at any #. This returns the name, and adds it to
+// those that are taken. If the line has several faults, the first one below is reported.
+fn parse_goblin_line(code: Str, words: [Str], has_hash: Bool, edit taken: Set<Text>) -> Text {
   // A # that touches the name may be meant as part of it, so it can't begin a comment.
   ends_in_name = words is [_, .., last] and code.ends_with(last)
-  if ends_in_name and comment is not none { fail Problem.hash_in_name }
+  if ends_in_name and has_hash { fail Problem.hash_in_name }
 
   [_, word] = words else fail Problem.bad_name
 
